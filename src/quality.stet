@@ -1,0 +1,143 @@
+// What follows a chord's root, as in m7b5 or 13(#11), read as the set of tones that it asks for.
+// Two ways to write one quality, such as -7 and mi7, give the same set.
+
+// Bit n is set if the chord has the tone that's n semitones above its root.
+pub type Tones = u16
+
+const root: Tones = 1 << 0
+const flat_ninth: Tones = 1 << 1
+const ninth: Tones = 1 << 2
+const minor_third: Tones = 1 << 3
+const major_third: Tones = 1 << 4
+const fourth: Tones = 1 << 5
+const flat_fifth: Tones = 1 << 6
+const fifth: Tones = 1 << 7
+const sharp_fifth: Tones = 1 << 8
+const sixth: Tones = 1 << 9
+const seventh: Tones = 1 << 10
+const major_seventh: Tones = 1 << 11
+
+const thirds = minor_third | major_third
+const major = root | major_third | fifth
+const minor = root | minor_third | fifth
+const diminished = root | minor_third | flat_fifth
+const augmented = root | major_third | sharp_fifth
+
+// One part of a symbol. `spellings` lists the ways to write it, with spaces between them.
+data Sign { spellings: Text, adds: Tones, removes: Tones = 0 }
+
+// A symbol has at most one of these, first.
+const triads: List<Sign> = [
+  Sign { spellings: "m mi min Mi Min MI MIN -", adds: minor, removes: major },
+  Sign { spellings: "dim o ° º", adds: diminished, removes: major },
+  Sign { spellings: "dim7 o7 °7 º7", adds: diminished | sixth, removes: major },
+  Sign { spellings: "ø Ø", adds: diminished | seventh, removes: major },
+  Sign { spellings: "aug + +5", adds: augmented, removes: major },
+  Sign { spellings: "5", adds: 0, removes: thirds },
+]
+
+// Then it has at most one of these.
+const heights: List<Sign> = [
+  Sign { spellings: "2", adds: ninth },
+  Sign { spellings: "6", adds: sixth },
+  Sign { spellings: "69 6/9", adds: sixth | ninth },
+  Sign { spellings: "7", adds: seventh },
+  Sign { spellings: "9", adds: seventh | ninth },
+  Sign { spellings: "11", adds: seventh | ninth | fourth },
+  Sign { spellings: "13", adds: seventh | ninth | sixth },
+]
+
+// Then it has any number of these.
+const ornaments: List<Sign> = [
+  Sign { spellings: "sus sus4", adds: fourth, removes: thirds },
+  Sign { spellings: "sus2", adds: ninth, removes: thirds },
+  Sign { spellings: "add9 add2 9", adds: ninth },
+  Sign { spellings: "add11 add4 11", adds: fourth },
+  Sign { spellings: "add13 add6 13", adds: sixth },
+  Sign { spellings: "b5 -5", adds: flat_fifth, removes: fifth },
+  Sign { spellings: "#5 +5 + aug", adds: sharp_fifth, removes: fifth },
+  Sign { spellings: "b9 -9", adds: flat_ninth, removes: ninth },
+  Sign { spellings: "#9 +9", adds: minor_third, removes: ninth },
+  Sign { spellings: "#11 +11 #4", adds: flat_fifth },
+  Sign { spellings: "b13 -13 b6", adds: sharp_fifth },
+  Sign {
+    spellings: "alt",
+    adds: seventh | flat_ninth | minor_third | flat_fifth | sharp_fifth,
+    removes: fifth | ninth,
+  },
+  Sign { spellings: "no3 omit3", adds: 0, removes: thirds },
+  Sign { spellings: "no5 omit5", adds: 0, removes: fifth },
+]
+
+// These make a seventh major. Alone, a triangle stands for maj7, and a word for the plain triad.
+const triangles = "Δ ∆ △ ^"
+const major_words = "maj Maj MAJ ma Ma MA M"
+
+// A quality that's partly read.
+type Reader { rest: Str, tones: Tones = major }
+
+// Returns the size of the longest of these spellings that the text starts with, or 0.
+fn Reader.size_of(self, spellings: Str) -> Size {
+  var longest: Size = 0
+  for spelling in spellings.words() {
+    if @rest.starts_with(spelling) { longest = max(longest, spelling.size) }
+  }
+
+  longest
+}
+
+fn Reader.skip(edit self, spellings: Str) -> Bool {
+  size = @size_of(spellings)
+  @rest = @rest[size..]
+  size > 0
+}
+
+fn Reader.read_sign(edit self, signs: [Sign]) -> Bool {
+  sign = signs.max_by(sign => @size_of(sign.spellings)) else return false
+  if not @skip(sign.spellings) { return false }
+  @tones = (@tones & ~sign.removes) | sign.adds
+  true
+}
+
+// madd9 and MI7 are minor chords, though they start like ma9 and M7.
+fn Reader.is_at_major_word(self) -> Bool {
+  @size_of(major_words) > 0 and @size_of("madd MI Mi") == 0
+}
+
+// Reads a part such as maj7, M9 or a triangle.
+fn Reader.read_major(edit self) -> Bool {
+  is_triangle = @skip(triangles)
+  if not is_triangle and not (@is_at_major_word() and @skip(major_words)) { return false }
+  if not @read_sign(heights) and is_triangle { @tones |= seventh }
+  if has(@tones, seventh) { @tones = (@tones & ~seventh) | major_seventh }
+  true
+}
+
+fn has(tones: Tones, tone: Tones) -> Bool { (tones & tone) != 0 }
+
+pub fn parse(written: Str) -> Tones? {
+  if written.count("(") != written.count(")") { return none }
+  text = written.replace("♭", "b").replace("♯", "#")
+  var reader = Reader { rest: text }
+  if not reader.is_at_major_word() { _ = reader.read_sign(triads) }
+  if not reader.read_major() { _ = reader.read_sign(heights) }
+  while reader.skip("( ) ,") or reader.read_major() or reader.read_sign(ornaments) {}
+  if reader.rest.is_empty() { reader.tones } else { none }
+}
+
+// Returns the plain chord of this one's family: major, minor, dominant, half-diminished, diminished
+// or augmented.
+pub fn simplified(tones: Tones) -> Tones {
+  // Beside a major third, a minor third is really a sharp ninth. The same goes for fifths.
+  is_minor = has(tones, minor_third) and not has(tones, major_third)
+  is_fifth_altered = not has(tones, fifth)
+  if is_minor {
+    if is_fifth_altered and has(tones, flat_fifth) { diminished | (tones & seventh) } else { minor }
+  } else if has(tones, seventh) {
+    major | seventh
+  } else if is_fifth_altered and has(tones, sharp_fifth) {
+    augmented
+  } else {
+    major
+  }
+}

@@ -1,0 +1,59 @@
+fn semitones(written: Str) -> List<Int> {
+  tones = parse(written) else panic("{written} wasn't read")
+  var found = List<Int>()
+  for semitone in 0..12 {
+    if ((tones >> semitone) & 1) == 1 { found.push(semitone) }
+  }
+
+  found
+}
+
+fn all_are(spellings: Str, expected: [Int]) -> Bool {
+  spellings.words().all(written => semitones(written) == expected)
+}
+
+expect semitones("") == [0, 4, 7] and all_are("maj M", [0, 4, 7])
+expect all_are("m mi min -", [0, 3, 7])
+expect all_are("5 (no3)", [0, 7])
+expect all_are("6 maj6 add6", [0, 4, 7, 9])
+expect all_are("6/9 69 6(9) 6add9", [0, 2, 4, 7, 9])
+expect all_are("add9 2 (9) (add2)", [0, 2, 4, 7])
+expect all_are("madd9 m(add9)", [0, 2, 3, 7])
+expect all_are("7", [0, 4, 7, 10])
+expect all_are("maj7 Maj7 MA7 ma7 M7 Δ Δ7 ^7 △", [0, 4, 7, 11])
+expect all_are("maj9 Δ9 maj7(9)", [0, 2, 4, 7, 11])
+expect all_are("m7 mi7 min7 MI7 -7", [0, 3, 7, 10])
+expect all_are("m11 m9(11)", [0, 2, 3, 5, 7, 10])
+expect all_are("mM7 m(maj7) -Δ mmaj7", [0, 3, 7, 11])
+expect all_are("m7b5 m7(♭5) -7-5 ø ø7", [0, 3, 6, 10])
+expect all_are("dim o °", [0, 3, 6])
+expect all_are("dim7 o7 °7", [0, 3, 6, 9])
+expect all_are("aug + +5 (#5)", [0, 4, 8])
+expect all_are("7#5 7+ +7 aug7 7(+5) 7♯5", [0, 4, 8, 10])
+expect all_are("sus sus4", [0, 5, 7])
+expect all_are("7sus 7sus4", [0, 5, 7, 10])
+expect all_are("7b9 7(-9)", [0, 1, 4, 7, 10])
+expect all_are("7#9 7+9", [0, 3, 4, 7, 10])
+expect all_are("13b9 7(b9,13)", [0, 1, 4, 7, 9, 10])
+expect all_are("9#11 7(9,#11)", [0, 2, 4, 6, 7, 10])
+expect all_are("7alt alt", [0, 1, 3, 4, 6, 8, 10])
+
+test "other text isn't a quality" {
+  expect parse(each("8", "77", "mm", "7b", "7(b9", "su", "add", "oda", "7 ", "é")) is none
+}
+
+test "an ornamented chord simplifies to its family" {
+  (plain, members) = each(
+    ("", "6 6/9 maj7 maj9 maj7#11 add9 sus4 5"),
+    ("m", "m6 m7 m9 m11 m(maj7) m7#11 m#5"),
+    ("7", "9 11 13 7b9 7#9 7b5 7#5 7alt 13#11 7sus4"),
+    ("m7b5", "ø m9b5"),
+    ("dim", "dim7 dim(maj7)"),
+    ("aug", "maj7#5"),
+  )
+  for member in members.words().list() + [plain] {
+    expect parse(member).map(tones => simplified(tones)) == parse(plain)
+  }
+}
+
+test "no text makes the reader panic" (written: Text) { _ = parse(written) }
