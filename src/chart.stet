@@ -1,0 +1,207 @@
+// Chord charts as they're written. README.md describes the format.
+import ./chord { Chord }
+
+// A time through a repeat. The limit keeps a slip such as x4000000000 from using up the memory.
+pub type Pass = Int where 1 <= it <= 99
+
+pub type Slot =
+  | chord(Chord)
+  | no_chord
+  | hold      // `/`: the chord before goes on.
+  | last_bar  // `%`: the bar that was just played, again. It's alone in its bar.
+
+pub data Bar {
+  slots: List<Slot>,
+  line: Size,
+  opens_repeat: Bool = false,
+  closes_repeat: Bool = false,
+  // How often the repeat that closes here is played, if the chart says.
+  times: Pass? = none,
+  // If an ending begins here, these are the passes that take it.
+  ending: List<Pass> = [],
+}
+
+// A section runs from its first bar to the next section.
+pub data Section { name: Text, first_bar: Size, line: Size }
+
+pub data Chart {
+  title: Text = "",
+  composer: Text = "",
+  key: Chord? = none,
+  bars: List<Bar> = [],
+  sections: List<Section> = [],
+}
+
+pub data Mistake { line: Size, message: Text }
+
+// The lines of one chart, without its comments and blank lines.
+pub type Source { lines: List<Line> }
+data Line { number: Size, text: Text }
+
+// Splits a file at each title, so that a mistake in one chart leaves the others readable.
+pub fn split(file: Str) -> List<Source> {
+  var sources = List<Source>()
+  for index, padded in file.lines() {
+    text = padded.trim()
+    if text.is_empty() or text.starts_with("#") { continue }
+    is_title = heading(text) is some((name, _)) and name == "title"
+    if is_title or sources.is_empty() { sources.push(Source { lines: [] }) }
+    sources[sources.size - 1].lines.push(Line { number: index + 1, text })
+  }
+
+  sources
+}
+
+// Reads a line such as "Title: Avalon" as its name, in lower case, and its value.
+fn heading(text: Str) -> (Text, Str)? {
+  (name, rest) = text.cut(':')
+  value = try rest
+  if name.is_empty() or not name.bytes.all(byte => byte.is_letter()) { return none }
+  if value.starts_with("|") { return none }  // As in the bar Am:|
+  (name.lower_ascii(), value.trim())
+}
+
+type Reader {
+  chart: Chart = Chart {},
+  line: Size = 0,
+  headings: Set<Text> = Set(),
+  // The line of a |: whose first bar hasn't been read yet.
+  opening: Size? = none,
+}
+
+pub fn parse(source: Source) -> Chart {
+  var reader = Reader {}
+  for line in source.lines {
+    reader.line = line.number
+    reader.read_line(line.text)
+    if reader.chart.title.is_empty() {
+      fail reader.mistake("a chart begins with Title: and a name")
+    }
+  }
+
+  if reader.opening is some(line) { fail Mistake { line, message: "no bar follows this |:" } }
+  reader.check_last_section()
+  if reader.chart.bars.is_empty() { fail reader.mistake("this chart has no bars") }
+  reader.chart
+}
+
+fn Reader.mistake(self, message: Str) -> Mistake { Mistake { line: @line, message } }
+
+fn Reader.read_line(edit self, text: Str) {
+  if heading(text) is some((name, value)) { return @read_heading(name, value) }
+  label = text.strip_prefix("[") else return @read_bars(text)
+  (name, some(rest)) = label.cut(']') else fail @mistake("this section's name has no ]")
+  if name.is_blank() { fail @mistake("this section has no name") }
+  @check_last_section()
+  @chart.sections.push(Section { name: name.trim(), first_bar: @chart.bars.size, line: @line })
+  if not rest.is_blank() { @read_bars(rest) }
+}
+
+fn Reader.check_last_section(self) {
+  if @chart.sections.last() is some(section) and section.first_bar == @chart.bars.size {
+    fail Mistake { line: section.line, message: "section {section.name} has no bars" }
+  }
+}
+
+fn Reader.read_heading(edit self, name: Str, value: Str) {
+  if @headings.has(name) { fail @mistake("this chart already has a {name}") }
+  @headings.add(name)
+  match name {
+    "title" => @chart.title = value
+    "composer" => @chart.composer = value
+    "key" => @chart.key = chord.parse(value) else fail @mistake("write a key as in Bb or Gm")
+    else => fail @mistake("the headings are Title, Composer and Key, not {name}")
+  }
+}
+
+fn Reader.read_bars(edit self, text: Str) {
+  plain = text.replace("|]", "||")
+  cells = plain.split('|').list()
+  if cells.size == 1 { fail @mistake("bars go between | signs") }
+  for index, cell in cells {
+    // A double bar has nothing inside it, and a gap beside a repeat sign is just a gap.
+    is_empty_bar = 0 < index < cells.size - 1
+      and not cell.is_empty()
+      and cell.is_blank()
+      and not cells[index - 1].ends_with(":")
+      and not cells[index + 1].starts_with(":")
+    if is_empty_bar {
+      fail @mistake("a bar is empty: write / to hold the chord, or N.C.")
+    }
+
+    @read_cell(cell, follows_bar_line: index > 0)
+  }
+}
+
+// Reads what's between two bar lines, including the dots of their repeat signs.
+fn Reader.read_cell(edit self, cell: Str, follows_bar_line: Bool) {
+  var inside = cell, bar = Bar { slots: [], line: @line }
+  if follows_bar_line and inside.strip_prefix(":") is some(rest) {
+    @opening = @line
+    inside = rest
+  }
+
+  for word in inside.trim_suffix(":").words() {
+    if bar.slots.is_empty() and word.starts_with("x") {
+      @read_times(word)
+    } else if bar.slots.is_empty() and bar.ending.is_empty() and word.bytes[0].is_digit() {
+      bar.ending = @read_ending(word)
+    } else {
+      bar.slots.push(@read_slot(word))
+    }
+  }
+
+  @add_bar(bar)
+  if inside.ends_with(":") { @close_repeat() }
+}
+
+fn Reader.add_bar(edit self, take bar: Bar) {
+  if bar.slots.is_empty() {
+    if not bar.ending.is_empty() {
+      fail @mistake("an ending's number goes inside its first bar")
+    }
+
+    return
+  }
+
+  if bar.slots.size > 1 and bar.slots.has(:last_bar) { fail @mistake("% stands for a whole bar") }
+  @chart.bars.push(Bar { ..bar, opens_repeat: @opening.take() is not none })
+}
+
+fn Reader.close_repeat(edit self) {
+  if @chart.bars.is_empty() or @opening is not none { fail @mistake("this repeat has no bars") }
+  edit bar = @chart.bars[@chart.bars.size - 1]
+  if bar.closes_repeat {
+    fail Mistake { line: @line, message: "this repeat is closed twice" }
+  }
+
+  bar.closes_repeat = true
+}
+
+fn Reader.read_times(edit self, word: Str) {
+  times = parse_pass(word[1..]) else fail @mistake("a count runs from x1 to x99, unlike {word}")
+  if not (@chart.bars.last() is some(bar) and bar.closes_repeat and bar.times is none) {
+    fail @mistake("{word} has to follow a :|")
+  }
+
+  @chart.bars[@chart.bars.size - 1].times = times
+}
+
+fn Reader.read_ending(self, word: Str) -> List<Pass> {
+  mistake = @mistake("write an ending as in 1. or 1,2. with a space after it, not {word}")
+  numbers = word.strip_suffix(".") else fail mistake
+  var passes = List<Pass>()
+  for number in numbers.split(',') { passes.push(parse_pass(number) else fail mistake) }
+  passes
+}
+
+fn parse_pass(digits: Str) -> Pass? { Pass.of(try digits.parse_digits(10)) }
+
+fn Reader.read_slot(self, word: Str) -> Slot {
+  match word {
+    "/" => :hold
+    "%" => :last_bar
+    "N.C." | "NC" => :no_chord
+    else => :chord(chord.parse(word) else fail @mistake("{word} isn't a chord"))
+  }
+}

@@ -1,0 +1,70 @@
+fn read(bars: Str) -> Chart { parse(split("Title: Test\n" + bars)[0]) }
+
+fn first_chords(chart: Chart) -> Text {
+  chart.bars.map(bar => if bar.slots[0] is :chord(first) { first.name() } else { "?" }).join(" ")
+}
+
+test "a chart has headings, sections and bars" {
+  chart =
+    read("composer: A. Writer\r\nKey: Gm\n\n# A comment\n[A]\n| Gm / D7 | % |\n[Tag 2] N.C. |]")
+  expect chart.title == "Test" and chart.composer == "A. Writer" and chart.key?.name() == "Gm"
+  expect chart.sections.map(section => "{section.name}@{section.first_bar}") == ["A@0", "Tag 2@2"]
+  expect chart.bars[0].slots is [:chord(_), :hold, :chord(_)]
+  expect chart.bars[1].slots == [:last_bar] and chart.bars[2].slots == [:no_chord]
+  expect chart.bars.map(bar => bar.line) == [7, 7, 8]
+}
+
+test "line breaks and double bars add no bars" {
+  expect first_chords(read("| C | D |\n| E || F\nG | A |]")) == "C D E F G A"
+}
+
+test "repeats may meet in any of the usual ways" {
+  chart = read("|: C " + each(":|:", ":||:", ":| |:", ":|\n|:", ":|:\n", "|\n:|:") + " D :|")
+  expect first_chords(chart) == "C D"
+  expect chart.bars.all(bar => bar.opens_repeat and bar.closes_repeat)
+}
+
+test "counts and endings belong to their bars" {
+  chart = read("|: C :| x4 |: D |1,2. E :|3. F |")
+  expect chart.bars.map(bar => bar.times) == [4, none, none, none]
+  expect chart.bars.map(bar => bar.ending) == [[], [], [1, 2], [3]]
+}
+
+test "each title begins a chart, whose lines are counted from the top of the file" {
+  sources = split("# Two charts\nTitle: One\n| H |\nTitle: Two: A Sequel\n| C |")
+  expect sources.size == 2 and parse(sources[1]).title == "Two: A Sequel"
+  expect parse(sources[0]) fails Mistake { line: 3, message: "H isn't a chord" }
+}
+
+test "a chart needs a title" {
+  expect parse(split(each("| C |", "Title:\n| C |"))[0]) fails Mistake { line: 1, .. }
+}
+
+test "a mistake is explained" {
+  (bars, message) = each(
+    ("Key: C", "this chart has no bars"),
+    ("Key: C major", "write a key as in Bb or Gm"),
+    ("Tempo: 120", "the headings are Title, Composer and Key, not tempo"),
+    ("Key: C\nKey: D", "this chart already has a key"),
+    ("C F G", "bars go between | signs"),
+    ("| C |  | G |", "a bar is empty: write / to hold the chord, or N.C."),
+    ("| C % |", "% stands for a whole bar"),
+    ("[A | C |", "this section's name has no ]"),
+    ("[ ] | C |", "this section has no name"),
+    ("[A]\n[B] | C |", "section A has no bars"),
+    ("| C |\n[B]", "section B has no bars"),
+    ("| C |:", "no bar follows this |:"),
+    ("| C |: :|", "this repeat has no bars"),
+    ("|: C :| :|", "this repeat is closed twice"),
+    ("| C | x3", "x3 has to follow a :|"),
+    ("|: C :| x100", "a count runs from x1 to x99, unlike x100"),
+    ("|: C |1.D :|", "write an ending as in 1. or 1,2. with a space after it, not 1.D"),
+    ("|: C |1. | D :|", "an ending's number goes inside its first bar"),
+  )
+  _ = read(bars) catch e {
+    expect e.message == message
+    return
+  }
+
+  panic("{bars} was accepted")
+}
