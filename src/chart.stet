@@ -24,10 +24,14 @@ pub data Bar {
 // A section runs from its first bar to the next section.
 pub data Section { name: Text, first_bar: Size, line: Size }
 
+// The names of the sections, in the order that they're played.
+pub data Form { names: List<Text>, line: Size }
+
 pub data Chart {
   title: Text = "",
   composer: Text = "",
   key: Chord? = none,
+  form: Form? = none,
   bars: List<Bar> = [],
   sections: List<Section> = [],
 }
@@ -110,8 +114,16 @@ fn Reader.read_heading(edit self, name: Str, value: Str) {
     "title" => @chart.title = value
     "composer" => @chart.composer = value
     "key" => @chart.key = chord.parse(value) else fail @mistake("write a key as in Bb or Gm")
-    else => fail @mistake("the headings are Title, Composer and Key, not {name}")
+    "form" => @chart.form = Form { names: section_names(value), line: @line }
+    else => fail @mistake("the headings are Title, Composer, Key and Form, not {name}")
   }
+}
+
+// Commas are needed only if a name has a space in it.
+fn section_names(form: Str) -> List<Text> {
+  form.split(if form.has(',') { ',' } else { ' ' })
+    .map(name => copy name.trim())
+    .filter(name => not name.is_empty())
 }
 
 fn Reader.read_bars(edit self, text: Str) {

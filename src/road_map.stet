@@ -1,5 +1,5 @@
 // The order in which a chart's bars are played.
-import ./chart { Bar, Chart, Mistake, Pass }
+import ./chart { Bar, Chart, Form, Mistake, Pass }
 
 // The bars from `first` up to, but not including, `end`.
 data Span { first: Size, end: Size }
@@ -10,15 +10,51 @@ data Passage { body: Span, endings: List<Span> }
 
 // Returns the index of each bar that's played, in order.
 pub fn play_order(chart: Chart) -> List<Size> {
+  if chart.form is some(form) { return play_form(chart, form) }
+
   // A :| with no |: goes back to the top. After a second section begins, it's as likely that the
   // writer meant the top of that, so they have to say.
   first_section_end = chart.sections.first_where(section => section.first_bar > 0)?.first_bar
   play(chart.bars, first_section_end else chart.bars.size)
 }
 
-fn play(bars: [Bar], first_section_end: Size) -> List<Size> {
+// With a form, each section is played whole, so a repeat has to stay inside its section.
+fn play_form(chart: Chart, form: Form) -> List<Size> {
+  if chart.sections.first()?.first_bar != 0 {
+    fail mistake(chart.bars[0], "with a form, every bar has to be in a section")
+  }
+
+  var orders = Map<Text, List<Size>>()
+  for index, section in chart.sections {
+    if orders.has(section.name) {
+      fail Mistake {
+        line: section.line,
+        message: "the form can't tell this {section.name} from the last",
+      }
+    }
+
+    if not form.names.has(section.name) {
+      fail Mistake { line: form.line, message: "the form leaves out section {section.name}" }
+    }
+
+    end = chart.sections.get(index + 1)?.first_bar else chart.bars.size
+    order = play(chart.bars[section.first_bar..end], if index == 0 { end } else { 0 })
+    orders[section.name] = order.map(bar => section.first_bar + bar)
+  }
+
+  var whole = List<Size>()
+  for name in form.names {
+    whole.extend(orders.get(name)
+      else fail Mistake { line: form.line, message: "there's no section {name}" })
+  }
+
+  whole
+}
+
+// A repeat with no opening may go back to the first bar if its first sign is before `top_end`.
+fn play(bars: [Bar], top_end: Size) -> List<Size> {
   var order = List<Size>(), at: Size = 0
-  first_sign = bars[..first_section_end].first_where(bar => has_sign(bar))
+  first_sign = bars[..top_end].first_where(bar => has_sign(bar))
   repeats_from_top = first_sign is some(bar) and not bar.opens_repeat
   while at < bars.size {
     is_repeat = bars[at].opens_repeat or (at == 0 and repeats_from_top)

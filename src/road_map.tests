@@ -18,6 +18,11 @@ test "a repeat with no opening goes back to the top" {
   expect played("| C |1. C :|2. C |") == "1 2 1 3"
 }
 
+test "a form plays sections in its own order, each with its repeats" {
+  expect played("Form: A B A\n[A] |: C |1. C :|2. C |\n[B] |: C :|") == "1 2 1 3 4 4 1 2 1 3"
+  expect played("Form: Solo 2, A, Solo 2\n[A] | C :|\n[Solo 2] | C |") == "2 1 1 2"
+}
+
 fn refusal(bars: Str) -> Text {
   order = played(bars) catch e { return "line {e.line}: {e.message}" }
   "accepted as {order}"
@@ -38,6 +43,11 @@ test "a road map that a band would have to ask about is refused" {
     ("|: C |1,3. C :|2. C :|", "line 2: ending 3 is played last, so it has to be written last"),
     ("|: C |1. C :|2. C :|", "line 2: ending 2 goes back, but there's no ending 3"),
     ("|: C |1. C :| x4 |2. C |", "line 2: this says x4, but has endings for 2 passes"),
+    ("Form: A B\n[A] | C |", "line 2: there's no section B"),
+    ("Form: A\n[A] | C |\n[B] | C |", "line 2: the form leaves out section B"),
+    ("Form: A\n[A] | C |\n[A] | C |", "line 4: the form can't tell this A from the last"),
+    ("Form: A\n| C |\n[A] | C |", "line 3: with a form, every bar has to be in a section"),
+    ("Form: A B\n[A] |: C |\n[B] | C :|", "line 3: this repeat has no :| to close it"),
   )
   expect refusal(bars) == message
 }
