@@ -1,0 +1,96 @@
+// A chart as the band plays it, from the first bar to the last.
+import ./chart { Chart, Mistake }
+import ./chord { Chord, Detail }
+import ./progression { Progression, Sound }
+import ./road_map
+
+// A slot of a bar in the chart.
+pub data Place { bar: Size, slot: Size }
+
+// One playing of a bar. `time` is 1 for its first.
+pub data Step { bar: Size, time: Size }
+
+// One playing of a slot. `source` is where its chord is written, which is elsewhere for / and %.
+pub data Beat { step: Size, slot: Size, source: Place }
+
+// A run of a tune's changes, from `first` up to, but not including, `end`.
+pub data Stretch { first: Size, end: Size } where first < end
+
+pub type Tune {
+  pub readonly chart: Chart,
+  pub readonly steps: List<Step>,
+  beats: List<Beat>,
+  exact: Progression,
+  simple: Progression,
+}
+
+pub fn Tune.new(take chart: Chart) -> Tune {
+  var steps = List<Step>(), times = List.filled(chart.bars.size, 0)
+  for bar in road_map.play_order(chart) {
+    times[bar] += 1
+    steps.push(Step { bar, time: times[bar] })
+  }
+
+  beats = play_beats(chart, steps)
+  sounds = beats.map(beat => written_chord(chart, beat.source)?.harmony())
+  exact = Progression.new(sounds, :exact)
+  simple = Progression.new(sounds, :simple)
+  Tune { chart, steps, beats, exact, simple }
+}
+
+// A / or a % refers to what was just played, which after a jump isn't what's written before it.
+fn play_beats(chart: Chart, steps: [Step]) -> List<Beat> {
+  var beats = List<Beat>(), last_bar_start: Size = 0
+  for step, played in steps {
+    bar = chart.bars[played.bar]
+    start = beats.size
+    for slot, written in bar.slots {
+      if beats.is_empty() and written is :hold | :last_bar {
+        fail Mistake { line: bar.line, message: "a tune can't start with / or %" }
+      }
+
+      match written {
+        :chord(_) | :no_chord =>
+          beats.push(Beat { step, slot, source: Place { bar: played.bar, slot } })
+        :hold => beats.push(Beat { step, slot, source: beats[beats.size - 1].source })
+        :last_bar => for earlier in last_bar_start..start {
+          beats.push(Beat { step, slot, source: beats[earlier].source })
+        }
+      }
+    }
+
+    last_bar_start = start
+  }
+
+  beats
+}
+
+fn written_chord(chart: Chart, place: Place) -> read Chord? {
+  if chart.bars[place.bar].slots[place.slot] is :chord(written) { written } else { none }
+}
+
+// Returns none for N.C.
+pub fn Tune.chord_on(self, beat: Beat) -> read Chord? { written_chord(@chart, beat.source) }
+
+pub fn Tune.changes(self, detail: Detail) -> [Sound] {
+  match detail {
+    :exact => @exact.changes
+    :simple => @simple.changes
+  }
+}
+
+// Returns the beats that a stretch lasts for, including all those that its last chord is held for.
+pub fn Tune.beats_of(self, stretch: Stretch, detail: Detail) -> [Beat] {
+  starts: [Size] = match detail {
+    :exact => @exact.starts
+    :simple => @simple.starts
+  }
+
+  @beats[starts[stretch.first]..(starts.get(stretch.end) else @beats.size)]
+}
+
+// Returns each stretch that has these changes in some key, in the order that they're played.
+pub fn Tune.find(self, pattern: [Sound], detail: Detail) -> List<Stretch> {
+  progression.find(@changes(detail), pattern)
+    .map(first => Stretch { first, end: first + pattern.size })
+}
