@@ -42,6 +42,8 @@ pub data Mistake { line: Size, message: Text }
 pub type Source { lines: List<Line> }
 data Line { number: Size, text: Text }
 
+pub fn Source.text(self) -> Text { @lines.map(line => line.text).join("\n") }
+
 // Splits a file at each title, so that a mistake in one chart leaves the others readable.
 pub fn split(file: Str) -> List<Source> {
   var sources = List<Source>()

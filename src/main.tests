@@ -1,9 +1,10 @@
 // These tests run the real main on a fake terminal. Time is simulated, so waiting takes no time.
 import sockets { FakeSignals }
-import system { FakeEnv, FakeLog, FakeStdin, FakeStdout }
+import system { FakeDisk, FakeEnv, FakeLog, FakeStdin, FakeStdout }
 import unix { FakeTerminal }
 
 with Env = FakeEnv.new(),
+  Fs, Disk, FileInfo, FileControl = FakeDisk.new(),
   Log = FakeLog.new(),
   Signals = FakeSignals.new(),
   Stdin = FakeStdin { input: [], stays_open: true },
@@ -35,4 +36,19 @@ test "the terminal is put back after SIGTERM" {
 test "it says so if there's no terminal" {
   Terminal.attached = false
   expect main() == 1 and Log.lines.any(line => line.contains("can't use the terminal"))
+}
+
+test "it shows the charts that it's given, and reports those it can't read" {
+  run_as_written()
+  Env.arguments = ["set.chart"]
+  Fs.files["set.chart"] = copy "Title: Opener\n| C |\nTitle: Closer\n| H |".bytes
+  Stdin.after(1s, "\x11")
+  expect main() == 0 and Stdout.out.contains("Opener") and not Stdout.out.contains("Avalon")
+  expect Log.lines == ["set.chart:4: H isn't a chord"]
+}
+
+test "it stops if there's nothing to search" {
+  Env.arguments = ["gone"]
+  expect main() == 1
+  expect Log.lines == ["gone: no such file or folder", "changes: found no charts to search"]
 }

@@ -3,7 +3,10 @@
 fn screen_after(keys: Str) -> Text {
   var app = App {}, session = ui.Session.new((80, 24))
   session.send_keys(keys)
-  frame = session.render((edit provider) => with ui.View = edit provider { show(edit app) })
+  frame = session.render((edit provider) => with ui.View = edit provider {
+    show(edit app, Library.sample())
+  })
+
   frame.text()
 }
 

@@ -1,0 +1,41 @@
+// The band's tunes, and whatever couldn't be read as one.
+import unicode
+import ./chart
+import ./tune { Tune }
+
+pub data ChartFile { name: Text, text: Text }
+
+pub type Library {
+  // These are in order of title. Elsewhere, a tune is known by its index here.
+  pub readonly tunes: List<Tune>,
+  // A line for each file or chart that was left out, which says where and why.
+  pub readonly problems: List<Text>,
+}
+
+// `unread` describes the files that couldn't be read at all.
+pub fn Library.new(files: [ChartFile], unread: [Text] = []) -> Library {
+  var tunes = List<Tune>(), problems = copy unread, seen = Set<Text>()
+  for file in files {
+    for source in chart.split(file.text.trim_prefix("\u{feff}")) {
+      // A second copy of a chart would be listed twice, and be its own best link.
+      text = source.text()
+      if seen.has(text) { continue }
+      tune = Tune.new(chart.parse(source)) catch mistake {
+        problems.push("{file.name}:{mistake.line}: {mistake.message}")
+        continue
+      }
+
+      seen.add(text)
+      tunes.push(tune)
+    }
+  }
+
+  tunes.sort_by(tune => unicode.name_key(tune.chart.title))
+  Library { tunes, problems }
+}
+
+const sample_files = embed "../charts/"
+
+pub fn Library.sample() -> Library {
+  Library.new(sample_files.map(((name, bytes)) => ChartFile { name, text: bytes.utf8_lossy() }))
+}

@@ -1,0 +1,45 @@
+fn titles(library: Library) -> List<Text> { library.tunes.map(tune => tune.chart.title) }
+
+test "a mistake is named with its line, and costs only its own chart" {
+  text = "Title: b\n| C |\nTitle: Wrong\n|: C |\nTitle: C\n| H |\nTitle: A\n| C |"
+  library = Library.new([ChartFile { name: "set.chart", text }])
+  expect titles(library) == ["A", "b"]
+  expect library.problems
+    == ["set.chart:4: this repeat has no :| to close it", "set.chart:6: H isn't a chord"]
+}
+
+test "a copy of a chart is loaded once, but another arrangement is kept" {
+  texts = ["Title: A\n| C |", "\u{feff}# From Windows\r\nTitle: A\r\n| C |\r\n", "Title: A\n| D |"]
+  library = Library.new(texts.map(text => ChartFile { name: "a.chart", text }))
+  expect titles(library) == ["A", "A"] and library.problems.is_empty()
+}
+
+test "the sample charts are all read" {
+  library = Library.sample()
+  expect library.tunes.size == 14 and library.problems.is_empty()
+}
+
+test "no damage to a chart costs its neighbors" (choices: List<u8>, junk: Text) {
+  pieces = [
+    "|",
+    "|",
+    ":",
+    " ",
+    "\n",
+    "C",
+    "Bb7 ",
+    "%",
+    "/",
+    "1. ",
+    "2. ",
+    "x3",
+    "[A]",
+    "Form: A",
+    junk,
+  ]
+  damaged = choices.map(choice => pieces[choice % pieces.size]).join("")
+  text = "Title: Before\n| C |\nTitle: Damaged\n{damaged}\nTitle: Past\n| C |"
+  library = Library.new([ChartFile { name: "set.chart", text }])
+  expect titles(library).has("Before") and titles(library).has("Past")
+  expect titles(library).has("Damaged") or not library.problems.is_empty()
+}

@@ -1,0 +1,33 @@
+import system { FakeDisk }
+
+fn disk_with_charts() -> FakeDisk {
+  var disk = FakeDisk.new()
+  for name in [
+    "book/a.chart", "book/latin/b.CHART", "book/c.txt", "book/._a.chart", "book/.old/d.chart",
+  ] {
+    disk.files[name] = copy "Title: {name}\n| C |".bytes
+  }
+
+  disk
+}
+
+with Fs, Disk, FileInfo, FileControl = disk_with_charts()
+
+fn titles(library: Library) -> List<Text> { library.tunes.map(tune => tune.chart.title) }
+
+test "a folder gives the charts in it and below it, apart from hidden ones" {
+  library = load(["book"])
+  expect titles(library) == ["book/a.chart", "book/latin/b.CHART"] and library.problems.is_empty()
+}
+
+test "a file that's named may be called anything" {
+  expect titles(load(["book/c.txt"])) == ["book/c.txt"]
+}
+
+test "files that can't be read are named, and the rest are loaded" {
+  Fs.files["book/a.chart"] = [0xff]
+  library = load(["gone.chart", "book"])
+  expect titles(library) == ["book/latin/b.CHART"]
+  expect library.problems
+    == ["gone.chart: no such file or folder", "book/a.chart: it isn't UTF-8 text"]
+}
