@@ -1,3 +1,51 @@
 // The state of the interface, and what the user can do to it. It knows nothing about the screen.
+import ./chord { Detail }
+import ./library { Library }
+import ./progression { Sound }
+import ./query
+import ./search
 
-pub data App { typed: Text = "" }
+pub type App {
+  pub readonly typed: Text = "",
+  pub readonly detail: Detail = :exact,
+  // What's wrong with the typed text, if anything.
+  pub readonly notice: Notice? = none,
+  pub readonly pattern: List<Sound> = [],
+  // The tunes that are listed, and the position of the selected one among them.
+  pub readonly listed: List<Size> = [],
+  pub selected: Size = 0,
+  pub dialog: Dialog? = none,
+}
+
+pub type Notice = unfinished(Text) | not_a_chord(Text)
+pub type Dialog = problems
+
+pub fn App.new(library: Library) -> App {
+  var app = App {}
+  app.refresh(library)
+  app
+}
+
+pub fn App.set_typed(edit self, library: Library, typed: Str) {
+  @typed = typed
+  @refresh(library)
+}
+
+pub fn App.toggle_detail(edit self, library: Library) {
+  @detail = if @detail is :exact { :simple } else { :exact }
+  @refresh(library)
+}
+
+// Searches again. The selected tune stays selected for as long as it's listed.
+fn App.refresh(edit self, library: Library) {
+  selected_tune = @listed.get(@selected)
+  asked = query.parse(@typed) catch e {
+    (@notice, @pattern, @listed, @selected) = (:not_a_chord(e.word), [], [], 0)
+    return
+  }
+
+  @notice = if asked.unfinished is some(word) { :unfinished(word) } else { none }
+  @pattern = search.pattern_of(asked.chords, @detail)
+  @listed = search.tunes_with(library.tunes, asked.chords, @detail)
+  @selected = @listed.find_where(tune => tune == selected_tune) else 0
+}
