@@ -4,6 +4,7 @@ import ./library { Library }
 import ./progression { Sound }
 import ./query
 import ./search
+import ./visit { Visit }
 
 pub type App {
   pub readonly typed: Text = "",
@@ -14,6 +15,7 @@ pub type App {
   // The tunes that are listed, and the position of the selected one among them.
   pub readonly listed: List<Size> = [],
   pub selected: Size = 0,
+  pub visit: Visit? = none,
   pub dialog: Dialog? = none,
 }
 
@@ -35,6 +37,13 @@ pub fn App.toggle_detail(edit self, library: Library) {
   @detail = if @detail is :exact { :simple } else { :exact }
   @refresh(library)
 }
+
+pub fn App.open_selected(edit self, library: Library) {
+  tune = @listed.get(@selected) else return
+  @visit = Visit.new(library, tune, @pattern, @detail)
+}
+
+pub fn App.go_back(edit self) { @visit = none }
 
 // Searches again. The selected tune stays selected for as long as it's listed.
 fn App.refresh(edit self, library: Library) {

@@ -48,8 +48,10 @@ fn chord_field(edit app: App, library: Library) {
 
   ui.panel("{title}, in any key", () => {
     var typed = copy app.typed
-    _ = ui.text_input("chords", edit typed, placeholder: "Type a few chords, such as Dm7 G7 Cmaj7")
+    is_submitted =
+      ui.text_input("chords", edit typed, placeholder: "Type a few chords, such as Dm7 G7 Cmaj7")
     if typed != app.typed { app.set_typed(library, typed) }
+    if is_submitted { app.open_selected(library) }
   })
 }
 
@@ -64,7 +66,8 @@ fn status_line(app: App, library: Library) {
     )
     none if app.listed.is_empty() and app.detail is :exact =>
       ui.label("{count}. Tab also looks for chords with other ornaments.")
-    none => ui.label(count, style: ui.theme().muted)
+    none if app.listed.is_empty() => ui.label("{count}.")
+    none => ui.label("{count}. Up and Down choose, and Enter opens.", style: ui.theme().muted)
   }
 }
 

@@ -89,6 +89,11 @@ pub fn Tune.beats_of(self, stretch: Stretch, detail: Detail) -> [Beat] {
   @beats[starts[stretch.first]..(starts.get(stretch.end) else @beats.size)]
 }
 
+// Returns the slots of the chart that a stretch is played from, in that order.
+pub fn Tune.places_of(self, stretch: Stretch, detail: Detail) -> List<Place> {
+  @beats_of(stretch, detail).map(beat => Place { bar: @steps[beat.step].bar, slot: beat.slot })
+}
+
 // Returns each stretch that has these changes in some key, in the order that they're played.
 pub fn Tune.find(self, pattern: [Sound], detail: Detail) -> List<Stretch> {
   progression.find(@changes(detail), pattern)

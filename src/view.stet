@@ -4,9 +4,15 @@ import extra/term_ui as ui
 import ./app { App }
 import ./library { Library }
 import ./search_view
+import ./tune_view
 
 pub fn show(edit app: App, library: Library) {
-  search_view.show(edit app, library)
+  if app.visit is none {
+    search_view.show(edit app, library)
+  } else {
+    tune_view.show(edit app, library)
+  }
+
   if ui.is_pressed(:char('q'), mods: :ctrl, help: "quit") { ui.quit() }
   ui.key_help()
   if app.dialog is some(dialog) {

@@ -2,6 +2,11 @@
 import extra/tui { Frame }
 import ./library { ChartFile }
 
+const down = "\x1b[B"
+const right = "\x1b[C"
+const left = "\x1b[D"
+const page_up = "\x1b[5~"
+const page_down = "\x1b[6~"
 const escape = "\x1b"
 
 const charts = """
@@ -39,6 +44,15 @@ fn Desk.titles(edit self, keys: Str) -> Text {
   ["Alpha", "Beta", "Gamma"].filter(title => screen.any(line => line.starts_with(title))).join(" ")
 }
 
+// Returns the chords that are highlighted in the chart after these keys, in the order written.
+fn Desk.highlighted(edit self, keys: Str) -> Text {
+  @session.send_keys(keys)
+  runs = @frame()
+    .runs()
+    .flat_map(row => row.filter(run => run.style.reverse and run.style.color == :yellow))
+  runs.map(run => run.text).join(" ").words().list().join(" ")
+}
+
 test "every tune is listed at first" {
   var desk = Desk.new()
   expect desk.press("").has("Alpha Eb A. Writer") and desk.titles("") == "Alpha Beta Gamma"
@@ -47,7 +61,7 @@ test "every tune is listed at first" {
 test "the list narrows with each chord, and says where and how each tune has them" {
   var desk = Desk.new()
   screen = desk.press("dm7 g7 cmaj7")
-  expect screen.has("2 of 3 tunes")
+  expect screen.has("2 of 3 tunes. Up and Down choose, and Enter opens.")
   expect screen.has("Alpha 1 3-4, 1 Fm7 | Bb7 | Ebmaj7")
     and screen.has("Beta 2 1-3 Am7 | D7 | Gmaj7")
   expect desk.titles(" am7 d7 db7") == "Alpha"
@@ -79,4 +93,42 @@ test "charts that were left out are counted, and Ctrl-O says why" {
   expect desk.press("").has("1 chart or file left out. Ctrl-O says why.")
   expect desk.press("\x0f").any(line => line.contains("set.chart:12: H isn't a chord"))
   expect desk.titles(escape) == "Alpha Beta Gamma"
+}
+
+test "opening a match highlights its bars, across a repeat" {
+  var desk = Desk.new()
+  screen = desk.press("Dm7 G7 Cmaj7\r")
+  expect screen.first_items(3)
+    == ["Alpha in Eb · A. Writer", "Match 1 of 1, in bars 3-4, 1", "Fm7 | Bb7 | Ebmaj7"]
+  expect desk.highlighted("") == "Ebmaj7 Fm7 Bb7"
+}
+
+test "a match into the second ending leaves the first unmarked" {
+  var desk = Desk.new()
+  expect desk.highlighted("Am7 D7 Db7\r") == "Cm7 F7 E7"
+}
+
+test "Left and Right go around the matches, and Escape goes back to the list as it was" {
+  var desk = Desk.new()
+  expect desk.highlighted("Dm7 G7 Cmaj7{down}\r") == "Am7 D7 Gmaj7"
+  expect desk.highlighted(right) == "C#m7 F#7 Bmaj7"
+  expect desk.highlighted(right) == "Am7 D7 Gmaj7"
+  expect desk.press(left).has("Match 2 of 2, in bars 6-7")
+  expect desk.titles(escape) == "Alpha Beta" and desk.app.selected == 1
+}
+
+test "a long chart opens at the match, and can be scrolled" {
+  filler = "| C ".repeat(200)
+  var desk = Desk.new("Title: Long\n{filler}| Fm7 | Bb7 {filler}|")
+  expect desk.highlighted("Dm7 G7\r") == "Fm7 Bb7"
+  expect desk.highlighted(page_down) == ""
+  expect desk.highlighted(page_up) == "Fm7 Bb7"
+  expect desk.press(page_down.repeat(30)).any(line => line.contains("-402 of 402"))
+}
+
+test "a tune opens with no chords typed, and an empty list opens nothing" {
+  var desk = Desk.new()
+  expect desk.highlighted("\r") == "" and desk.press("").any(line => line.contains("|2. F7"))
+  _ = desk.press(escape)
+  expect desk.press("Caug\r").any(line => line.starts_with("0 of 3 tunes"))
 }
