@@ -1,5 +1,6 @@
 // The state of the interface, and what the user can do to it. It knows nothing about the screen.
 import ./chord { Detail }
+import ./instrument { Instrument }
 import ./library { Library }
 import ./progression { Sound }
 import ./query
@@ -16,11 +17,12 @@ pub type App {
   pub readonly listed: List<Size> = [],
   pub selected: Size = 0,
   pub visit: Visit? = none,
+  pub instrument: Instrument = :concert,
   pub dialog: Dialog? = none,
 }
 
 pub type Notice = unfinished(Text) | not_a_chord(Text)
-pub type Dialog = problems
+pub type Dialog = problems | instruments
 
 pub fn App.new(library: Library) -> App {
   var app = App {}

@@ -3,6 +3,7 @@ import extra/term_ui as ui
 import extra/tui { Run, Style }
 import ./app { App }
 import ./excerpt
+import ./instrument { Part }
 import ./library { Library }
 import ./sheet { Role, Row }
 import ./tune { Place, Tune }
@@ -14,10 +15,11 @@ const match_style = Style { color: :yellow, bold: true, reverse: true }
 pub fn show(edit app: App, library: Library) {
   edit visit = app.visit else return
   tune = library.tunes[visit.tune]
+  part = Part.new(tune.chart, app.instrument)
   heading(tune)
-  match_lines(visit, tune)
-  ui.panel("Chart", height: :fill, () => {
-    ui.with_size((columns, rows) => chart_rows(edit visit, tune, columns, rows))
+  match_lines(visit, tune, part)
+  ui.panel(chart_title(tune, part), height: :fill, () => {
+    ui.with_size((columns, rows) => chart_rows(edit visit, tune, part, columns, rows))
   })
 
   if visit.matches.size > 1 {
@@ -25,12 +27,12 @@ pub fn show(edit app: App, library: Library) {
     if ui.is_pressed(:right, help: "next match") { visit.move_by(1) }
   }
 
+  if ui.is_pressed(:char('i'), help: "instrument") { app.dialog = :instruments }
   if ui.is_pressed(:escape, help: "back") { app.go_back() }
 }
 
 fn heading(tune: Tune) {
   var facts = List<Text>()
-  if tune.chart.key is some(key) { facts.push("in {key.name()}") }
   if tune.chart.form is some(form) { facts.push("played {form.names.join(", ")}") }
   if not tune.chart.composer.is_empty() { facts.push(tune.chart.composer) }
   ui.styled_text(
@@ -42,20 +44,27 @@ fn heading(tune: Tune) {
   )
 }
 
-fn match_lines(visit: Visit, tune: Tune) {
+fn chart_title(tune: Tune, part: Part) -> Text {
+  is_concert = part.instrument is :concert
+  reader = if is_concert { "Concert pitch" } else { "For {part.instrument.key} instruments" }
+  key = tune.chart.key else return reader
+  "{reader}, in {part.name_of(key)}" + if is_concert { "" } else { " (concert {key.name()})" }
+}
+
+fn match_lines(visit: Visit, tune: Tune, part: Part) {
   stretch = visit.stretch() else return
   beats = tune.beats_of(stretch, visit.detail)
   noun = if beats[0].step == beats[beats.size - 1].step { "bar" } else { "bars" }
   bars = excerpt.bar_numbers(tune, stretch, visit.detail)
   ui.label("Match {visit.current + 1} of {visit.matches.size}, in {noun} {bars}")
-  ui.label(excerpt.chord_names(tune, beats, chord => chord.name()), style: Style {
+  ui.label(excerpt.chord_names(tune, beats, chord => part.name_of(chord)), style: Style {
     ..match_style,
     reverse: false,
   })
 }
 
-fn chart_rows(edit visit: Visit, tune: Tune, columns: Size, height: Size) {
-  rows = sheet.lay_out(tune.chart, columns, chord => chord.name())
+fn chart_rows(edit visit: Visit, tune: Tune, part: Part, columns: Size, height: Size) {
+  rows = sheet.lay_out(tune.chart, columns, chord => part.name_of(chord))
   matched = if visit.stretch() is some(stretch) {
     tune.places_of(stretch, visit.detail)
   } else {

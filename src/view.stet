@@ -2,6 +2,7 @@
 // inside a handler.
 import extra/term_ui as ui
 import ./app { App }
+import ./instrument { Instrument }
 import ./library { Library }
 import ./search_view
 import ./tune_view
@@ -18,6 +19,7 @@ pub fn show(edit app: App, library: Library) {
   if app.dialog is some(dialog) {
     match dialog {
       :problems => problems_dialog(edit app, library)
+      :instruments => instruments_dialog(edit app)
     }
   }
 }
@@ -35,4 +37,22 @@ fn problems_dialog(edit app: App, library: Library) {
       ui.key_help()
     },
   )
+}
+
+// The chart behind the dialog changes as the selection moves.
+fn instruments_dialog(edit app: App) {
+  ui.dialog("instruments", "Write the chords for", width: :fixed(60), () => {
+    all = Instrument.all
+    selected = ui.list(
+      "instruments",
+      all.size,
+      Int(app.instrument),
+      height: :at_most(all.size),
+      index => { ui.label("{all[index].key.pad_end(3)} {all[index].players}") },
+    )
+    app.instrument = all[selected]
+    if ui.is_pressed(:enter, help: "done") or ui.is_pressed(:escape) { app.dialog = none }
+    if ui.is_pressed(:char('q'), mods: :ctrl) { ui.quit() }
+    ui.key_help()
+  })
 }

@@ -99,7 +99,8 @@ test "opening a match highlights its bars, across a repeat" {
   var desk = Desk.new()
   screen = desk.press("Dm7 G7 Cmaj7\r")
   expect screen.first_items(3)
-    == ["Alpha in Eb · A. Writer", "Match 1 of 1, in bars 3-4, 1", "Fm7 | Bb7 | Ebmaj7"]
+    == ["Alpha A. Writer", "Match 1 of 1, in bars 3-4, 1", "Fm7 | Bb7 | Ebmaj7"]
+  expect screen[3].contains("Concert pitch, in Eb")
   expect desk.highlighted("") == "Ebmaj7 Fm7 Bb7"
 }
 
@@ -131,4 +132,15 @@ test "a tune opens with no chords typed, and an empty list opens nothing" {
   expect desk.highlighted("\r") == "" and desk.press("").any(line => line.contains("|2. F7"))
   _ = desk.press(escape)
   expect desk.press("Caug\r").any(line => line.starts_with("0 of 3 tunes"))
+}
+
+test "the match and the chart are written for the chosen instrument, in later tunes too" {
+  var desk = Desk.new()
+  screen = desk.press("Dm7 G7 Cmaj7\ri{down}\r")
+  expect screen.has("Gm7 | C7 | Fmaj7")
+    and screen[3].contains("For Bb instruments, in F (concert Eb)")
+  expect desk.highlighted("") == "Fmaj7 Gm7 C7"
+  expect desk.highlighted("i{down}\r") == "Cmaj7 Dm7 G7"
+  _ = desk.press(escape)
+  expect desk.highlighted("{down}\r") == "F#m7 B7 Emaj7"
 }
