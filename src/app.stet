@@ -16,7 +16,8 @@ pub type App {
   // The tunes that are listed, and the position of the selected one among them.
   pub readonly listed: List<Size> = [],
   pub selected: Size = 0,
-  pub visit: Visit? = none,
+  // The tunes that were opened on the way to the one on the screen, which is the last.
+  pub trail: List<Visit> = [],
   pub instrument: Instrument = :concert,
   pub dialog: Dialog? = none,
 }
@@ -42,10 +43,14 @@ pub fn App.toggle_detail(edit self, library: Library) {
 
 pub fn App.open_selected(edit self, library: Library) {
   tune = @listed.get(@selected) else return
-  @visit = Visit.new(library, tune, @pattern, @detail)
+  @trail = [Visit.new(library, tune, @pattern, @detail)]
 }
 
-pub fn App.go_back(edit self) { @visit = none }
+pub fn App.follow_link(edit self, library: Library) {
+  if @trail.last()?.follow_link(library) is some(next) { @trail.push(next) }
+}
+
+pub fn App.go_back(edit self) { _ = @trail.pop() }
 
 // Searches again. The selected tune stays selected for as long as it's listed.
 fn App.refresh(edit self, library: Library) {

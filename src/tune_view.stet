@@ -5,34 +5,47 @@ import ./app { App }
 import ./excerpt
 import ./instrument { Part }
 import ./library { Library }
+import ./links_view
 import ./sheet { Role, Row }
-import ./tune { Place, Tune }
+import ./tune { Place, Stretch, Tune }
 import ./visit { Visit }
 
 // Reverse video also shows on a terminal with no colors.
 const match_style = Style { color: :yellow, bold: true, reverse: true }
 
 pub fn show(edit app: App, library: Library) {
-  edit visit = app.visit else return
+  earlier_titles =
+    app.trail[..app.trail.size - 1].map(visit => library.tunes[visit.tune].chart.title)
+  edit visit = app.trail[app.trail.size - 1]
   tune = library.tunes[visit.tune]
   part = Part.new(tune.chart, app.instrument)
-  heading(tune)
+  heading(tune, earlier_titles)
   match_lines(visit, tune, part)
   ui.panel(chart_title(tune, part), height: :fill, () => {
     ui.with_size((columns, rows) => chart_rows(edit visit, tune, part, columns, rows))
   })
 
+  links_view.show(edit visit, library, part)
+
   if visit.matches.size > 1 {
-    if ui.is_pressed(:left) { visit.move_by(-1) }
-    if ui.is_pressed(:right, help: "next match") { visit.move_by(1) }
+    if ui.is_pressed(:left) { visit.move_by(library, -1) }
+    if ui.is_pressed(:right, help: "next match") { visit.move_by(library, 1) }
+  }
+
+  if not visit.links.is_empty() and ui.is_pressed(:enter, help: "follow") {
+    app.follow_link(library)
   }
 
   if ui.is_pressed(:char('i'), help: "instrument") { app.dialog = :instruments }
   if ui.is_pressed(:escape, help: "back") { app.go_back() }
 }
 
-fn heading(tune: Tune) {
+fn heading(tune: Tune, earlier_titles: [Text]) {
   var facts = List<Text>()
+  if not earlier_titles.is_empty() {
+    facts.push("after {earlier_titles.reversed().join(", after ")}")
+  }
+
   if tune.chart.form is some(form) { facts.push("played {form.names.join(", ")}") }
   if not tune.chart.composer.is_empty() { facts.push(tune.chart.composer) }
   ui.styled_text(
@@ -65,18 +78,20 @@ fn match_lines(visit: Visit, tune: Tune, part: Part) {
 
 fn chart_rows(edit visit: Visit, tune: Tune, part: Part, columns: Size, height: Size) {
   rows = sheet.lay_out(tune.chart, columns, chord => part.name_of(chord))
-  matched = if visit.stretch() is some(stretch) {
-    tune.places_of(stretch, visit.detail)
-  } else {
-    []
-  }
-
+  matched = places(visit, tune, visit.stretch())
   page = if rows.size <= height { rows.size } else { max(height - 1, 1) }
   top = min(visit.top_row else top_row_for(rows, matched, page), rows.size - page)
-  highlighted = Set.of(matched)
+
+  // After a repeat, a slot can be in the match and follow it too. The match is what's shown.
+  var highlights = Map<Place, Style>()
+  for place in places(visit, tune, visit.shared_stretch()) {
+    highlights[place] = links_view.shared_style
+  }
+
+  for place in matched { highlights[place] = match_style }
   for row in rows[top..top + page] {
     runs =
-      row.pieces.map(piece => Run { text: piece.text, style: style_of(piece.role, highlighted) })
+      row.pieces.map(piece => Run { text: piece.text, style: style_of(piece.role, highlights) })
     ui.styled_text(runs, wraps: false)
   }
 
@@ -87,23 +102,35 @@ fn chart_rows(edit visit: Visit, tune: Tune, part: Part, columns: Size, height: 
     ui.label("{shown}. Page Up and Page Down scroll.", style: ui.theme().muted)
   }
 
-  if ui.is_pressed(:page_up) { visit.top_row = max(top - page, 0) }
-  if ui.is_pressed(:page_down) { visit.top_row = min(top + page, rows.size - page) }
+  // The list of links has the focus, and would otherwise take these keys.
+  ui.intercept_keys(event => {
+    match event {
+      :key(:page_up, :plain) => visit.top_row = max(top - page, 0)
+      :key(:page_down, :plain) => visit.top_row = min(top + page, rows.size - page)
+      else => return false
+    }
+
+    true
+  })
 }
 
-// Centers these places on the page if they fit, and otherwise starts with the one played first.
-fn top_row_for(rows: [Row], places: [Place], page: Size) -> Size {
-  used = places.map(place => sheet.row_of(rows, place.bar))
+fn places(visit: Visit, tune: Tune, stretch: Stretch?) -> List<Place> {
+  tune.places_of(stretch else return [], visit.detail)
+}
+
+// Centers the match on the page if it fits, and otherwise starts with its first bar.
+fn top_row_for(rows: [Row], matched: [Place], page: Size) -> Size {
+  used = matched.map(place => sheet.row_of(rows, place.bar))
   (some(highest), some(lowest)) = (used.min(), used.max()) else return 0
   spare = page - (lowest - highest + 1)
   if spare < 0 { used[0] } else { max(highest - spare / 2, 0) }
 }
 
-fn style_of(role: Role, matched: Set<Place>) -> Style {
+fn style_of(role: Role, highlights: Map<Place, Style>) -> Style {
   match role {
     :section => Style { bold: true }
     :number => Style { dim: true }
-    :slot(place) if matched.has(place) => match_style
-    :slot(_) | :sign => Style {}
+    :slot(place) => highlights.get(place) else Style {}
+    :sign => Style {}
   }
 }

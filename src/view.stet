@@ -8,7 +8,7 @@ import ./search_view
 import ./tune_view
 
 pub fn show(edit app: App, library: Library) {
-  if app.visit is none {
+  if app.trail.is_empty() {
     search_view.show(edit app, library)
   } else {
     tune_view.show(edit app, library)

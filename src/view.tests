@@ -144,3 +144,51 @@ test "the match and the chart are written for the chosen instrument, in later tu
   _ = desk.press(escape)
   expect desk.highlighted("{down}\r") == "F#m7 B7 Emaj7"
 }
+
+test "a match lists the tunes that share what follows, and underlines it in the chart" {
+  var desk = Desk.new()
+  screen = desk.press("Dm7 G7 Cmaj7{down}\r")
+  expect screen.any(line => line.contains("Alpha 2 chords + match 2, 5 (2nd time) down 4"))
+  underlined = desk.frame()
+    .runs()
+    .flat_map(row => row.filter(run => run.style.underline and run.style.color == :cyan))
+  expect underlined.map(run => run.text).join("").words().list() == ["Em7", "A7"]
+  expect desk.press(right).any(line => line.contains("The tune ends here."))
+}
+
+test "a link opens its tune at the shared bars, and Escape retraces the way" {
+  var desk = Desk.new()
+  expect desk.highlighted("Dm7 G7 Cmaj7{down}\r\r") == "Cm7 F7"
+  expect desk.press("").first_items(2)
+    == ["Alpha after Beta · A. Writer", "Match 2 of 2, in bars 2, 5 (2nd time)"]
+  expect desk.highlighted(escape) == "Am7 D7 Gmaj7"
+  expect desk.titles(escape) == "Alpha Beta"
+}
+
+test "Down chooses another link, and Page Down still scrolls the chart" {
+  filler = "| Caug ".repeat(200)
+  var desk = Desk.new("Title: Along\n| Cdim | Dm7 | G7 {filler}|\n{charts}")
+  expect desk.highlighted("Cdim\r") == "Cdim"
+  expect desk.highlighted(page_down) == ""
+  expect desk.highlighted("{down}\r") == "Am7 D7"
+}
+
+test "no keys or clicks cause a panic, on a screen of any size" (
+  choices: List<u8>,
+  columns: u8,
+  rows: u8,
+) {
+  var desk = Desk.new(charts + "\nTitle: Unread", (Int(columns), Int(rows) % 40))
+  _ = desk.press("Dm7 G7")
+  typed = ["\r", "\r", down, page_down, " C", "\x7f"]
+  for choice in choices.first_items(30) {
+    events = desk.session.active_events()
+    if choice % 2 == 0 or events.is_empty() {
+      desk.session.send_keys(typed[choice / 2 % typed.size])
+    } else {
+      desk.session.send_event(events[choice / 2 % events.size])
+    }
+
+    _ = desk.frame()
+  }
+}

@@ -1,6 +1,7 @@
-// A tune that's open, and the match in it that's being looked at.
+// A tune that's open, the match in it that's being looked at, and where that can lead.
 import ./chord { Detail }
 import ./library { Library }
+import ./links { Link }
 import ./progression { Sound }
 import ./tune { Stretch }
 
@@ -10,19 +11,45 @@ pub type Visit {
   // This is empty if the tune was opened with no chords typed.
   pub readonly matches: List<Stretch>,
   pub readonly current: Size = 0,
+  pub readonly links: List<Link> = [],
+  pub selected_link: Size = 0,
   // The chart's first row on the screen, once the user has scrolled away from the match.
   pub top_row: Size? = none,
 }
 
 pub fn Visit.new(library: Library, tune: Size, pattern: [Sound], detail: Detail) -> Visit {
-  Visit { tune, detail, matches: library.tunes[tune].find(pattern, detail) }
+  var visit = Visit { tune, detail, matches: library.tunes[tune].find(pattern, detail) }
+  if not visit.matches.is_empty() { visit.go_to(library, 0) }
+  visit
+}
+
+// Opens the selected link's tune, in which the shared chords become the match.
+pub fn Visit.follow_link(self, library: Library) -> Visit? {
+  link = try @links.get(@selected_link)
+  tune = library.tunes[link.tune]
+  shared = link.sharing.stretch()
+  matches = tune.find(tune.changes(@detail)[shared.first..shared.end], @detail)
+  var next = Visit { tune: link.tune, detail: @detail, matches }
+  next.go_to(library, next.matches.find(shared) else panic("a run of chords matches itself"))
+  next
 }
 
 pub fn Visit.stretch(self) -> Stretch? { @matches.get(@current) }
 
+// Returns the chords after the match that the selected link shares.
+pub fn Visit.shared_stretch(self) -> Stretch? {
+  first = (try @stretch()).end
+  Stretch { first, end: first + (try @links.get(@selected_link)).sharing.count }
+}
+
 // Goes to a later or an earlier match, and around from the last to the first.
-pub fn Visit.move_by(edit self, count: Int) {
-  if @matches.is_empty() { return }
-  @current = (@current + count).floor_mod(@matches.size)
+pub fn Visit.move_by(edit self, library: Library, count: Int) {
+  if not @matches.is_empty() { @go_to(library, (@current + count).floor_mod(@matches.size)) }
+}
+
+fn Visit.go_to(edit self, library: Library, index: Size) {
+  @current = index
+  @links = links.find(library.tunes, @tune, @matches[index], @detail)
+  @selected_link = 0
   @top_row = none
 }

@@ -1,0 +1,66 @@
+// The panel below a chart, which lists the tunes that share the chords after its match.
+import extra/term_ui as ui
+import extra/tui { Style }
+import ./excerpt
+import ./instrument { Part }
+import ./library { Library }
+import ./links { Link }
+import ./visit { Visit }
+
+pub const shared_style = Style { color: :cyan, bold: true, underline: true }
+
+const columns = [
+  ui.TableColumn { title: "Tune" },
+  ui.TableColumn { title: "Shares", width: :fixed(17) },
+  ui.TableColumn { title: "At bars" },
+  ui.TableColumn { title: "Semitones", width: :fixed(9) },
+]
+
+pub fn show(edit visit: Visit, library: Library, part: Part) {
+  matched = visit.stretch() else return
+  tune = library.tunes[visit.tune]
+  title = "Tunes that share the chords that follow"
+  shared = visit.shared_stretch() else {
+    reason = match tune.changes(visit.detail).get(matched.end) {
+      none => "The tune ends here."
+      some(none) => "A break (N.C.) comes next."
+      some(some(_)) => "No other tune has them."
+    }
+
+    return ui.panel(title, () => ui.label(reason))
+  }
+
+  ui.panel(title, height: :percent(38), () => {
+    beats = tune.beats_of(shared, visit.detail)
+    ui.label(excerpt.chord_names(tune, beats, chord => part.name_of(chord)), style: Style {
+      ..shared_style,
+      underline: false,
+    })
+
+    selected = ui.table_list(
+      "links",
+      columns,
+      visit.links.size,
+      visit.selected_link,
+      (row, column) => {
+        ui.label(cell_text(visit, library, visit.links[row], column))
+      },
+    )
+    visit.selected_link = selected
+  })
+}
+
+fn cell_text(visit: Visit, library: Library, link: Link, column: Size) -> Text {
+  tune = library.tunes[link.tune]
+  match column {
+    0 => tune.chart.title
+    1 => link.sharing.count.with_noun("chord", "chords")
+      + if link.sharing.has_lead_in { " + match" } else { "" }
+    2 => excerpt.bar_numbers(tune, link.sharing.stretch(), visit.detail)
+    else => match link.semitones {
+      0 => "same"
+      1..=6 => "up {link.semitones}"
+      else => "down {12 - link.semitones}"
+    }
+  }
+}
