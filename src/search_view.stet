@@ -57,7 +57,7 @@ fn chord_field(edit app: App, library: Library) {
 
 fn status_line(app: App, library: Library) {
   all = library.tunes.size.with_noun("tune", "tunes")
-  count = if app.pattern.is_empty() { all } else { "{app.listed.size} of {all}" }
+  count = if app.pattern.is_empty() { all } else { "{app.listed.size.with_commas()} of {all}" }
   match app.notice {
     some(:not_a_chord(word)) => ui.label("{word} isn't a chord.", style: Style { color: :red })
     some(:unfinished(word)) => ui.label(
