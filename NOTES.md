@@ -15,3 +15,24 @@
 5. Sharp and flat spellings of one pitch match each other.
 6. A player who reads the transposed chords sounds the same chords as the rest of the band.
 7. A chart that can't be read is named, with its line, and never costs me the other charts.
+
+## Other rules
+- Exact chords match if they have the same tones and bass, so C-7 is Cm7, but C7#5 isn't C7b13.
+- A match covers every bar that its first and last chords are held for. Matches may overlap, and
+  bars that are played twice match twice.
+- No match or link runs through N.C.
+- Bars are numbered as they're written, from 1, with each ending's bars counted.
+- `/` and `%` refer to what was just played, so in a second ending they skip the first.
+- A `:|` with no `|:` goes back to the top only if it's the first repeat and in the first section.
+  Any other is a mistake, as are nested repeats, a missing ending and an unknown heading.
+- With a `Form`, every section has to be named in it, and a repeat can't leave its section.
+- A repeat is played at most 99 times, so that a slip in a count can't use up the memory.
+- A query may be in lower case, but a chart may not. A last word that isn't yet a chord is ignored,
+  with a notice. Any other word that isn't a chord empties the list.
+- The list is in order of title, and shows concert pitch. Links are in order of shared chords, with
+  `+ match` first in a tie. Following one makes the shared chords the match.
+- A transposed part takes the easier of two enharmonic keys, and never has E#, B#, Cb, Fb or a double
+  accidental. Concert pitch keeps the chart's spelling.
+- Hidden files in a folder are skipped, and an identical copy of a chart is loaded once.
+- Unread charts are also named on standard error. If none can be read, the program exits with 1.
+- A chart runs up to the next `Title:`, so a misspelled one is reported as a mistake in the chart above.
