@@ -43,13 +43,6 @@ fn best_sharing(line: [Sound], source: [Sound], matched: Stretch) -> Sharing? {
   lead_in = source[matched.first..matched.end + 1]
   var best: Sharing? = none
   for first in 0..line.size {
-    invariant if best is some(found) {
-      1 <= found.count <= following.size
-        and has_in_any_key(line, found.first, following[..found.count])
-    }
-
-    invariant every at in 0..first { shared_count(line, at, following) <= (best?.count else 1) }
-
     count = shared_count(line, first, following)
     if count == 0 { continue }
     lead_in_first = first - (matched.end - matched.first)

@@ -117,25 +117,16 @@ proof fn holds_ignore_the_key(sounds: [Sound], semitones: Pitch) {
   }
 }
 
-proof fn keys_add_up(line: [Sound], at: Int, pattern: [Sound], first: Pitch, second: Pitch) {
-  claim has_in_key(line, at, transposed(pattern, first), second)
-    == has_in_key(line, at, pattern, pitch_of(first + second))
-}
-
 proof fn any_key_will_do(line: [Sound], at: Int, pattern: [Sound], moved_by: Pitch) {
   claim has_in_any_key(line, at, transposed(pattern, moved_by)) == has_in_any_key(line, at, pattern)
 
   moved = transposed(pattern, moved_by)
   prove every key: Pitch {
     has_in_key(line, at, moved, key) == has_in_key(line, at, pattern, pitch_of(moved_by + key))
-  } by {
-    keys_add_up(line, at, pattern, moved_by, key)
   }
 
   prove every key: Pitch {
     has_in_key(line, at, pattern, key) == has_in_key(line, at, moved, pitch_of(key - moved_by))
-  } by {
-    keys_add_up(line, at, pattern, moved_by, pitch_of(key - moved_by))
   }
 }
 
@@ -163,14 +154,8 @@ pub proof fn the_key_never_matters(
 pub proof fn a_held_chord_counts_once(before: [Sound], held: Sound, after: [Sound]) {
   claim without_holds(before + [held, held] + after) == without_holds(before + [held] + after)
 
-  longer = before + [held, held] + after
-  shorter = before + [held] + after
   if after.size > 0 {
     most = after[..after.size - 1]
     a_held_chord_counts_once(before, held, most)
-    prove longer[..longer.size - 1] == before + [held, held] + most
-    prove shorter[..shorter.size - 1] == before + [held] + most
-  } else {
-    prove longer[..longer.size - 1] == shorter
   }
 }

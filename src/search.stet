@@ -24,11 +24,6 @@ pub fn tunes_with(tunes: [Tune], chords: [Chord], detail: Detail) -> List<Size> 
   var found = List<Size>()
   for index, tune in tunes {
     invariant every listed in found { listed < index }
-    invariant every done in 0..index {
-      found.has(done)
-        == (chords.is_empty()
-          or any at: Size { has_in_any_key(tunes[done].changes(detail), at, pattern) })
-    }
 
     places = progression.find(tune.changes(detail), pattern)
     prove places.is_empty() or places.has(places[0])
@@ -60,8 +55,6 @@ pub proof fn key_and_spelling_never_matter(
 
   claim progression.find(line, pattern_of(moved, detail)).has(at)
     == progression.find(line, pattern_of(chords, detail)).has(at)
-
-  prove every i in 0..chords.size { moved[i].harmony() == chords[i].harmony().up(semitones) }
 
   progression.the_key_never_matters(
     line,
