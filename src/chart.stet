@@ -44,6 +44,12 @@ data Line { number: Size, text: Text }
 
 pub fn Source.text(self) -> Text { @lines.map(line => line.text).join("\n") }
 
+// Returns none if the first line isn't a title with a name.
+pub fn Source.title(self) -> Str? {
+  (name, value) = try heading((try @lines.first()).text)
+  if name == "title" and not value.is_empty() { value } else { none }
+}
+
 // Splits a file at each title, so that a mistake in one chart leaves the others readable.
 pub fn split(file: Str) -> List<Source> {
   var sources = List<Source>()

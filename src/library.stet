@@ -1,6 +1,6 @@
 // The band's tunes, and whatever couldn't be read as one.
 import unicode
-import ./chart
+import ./chart { Source }
 import ./tune { Tune }
 
 pub data ChartFile { name: Text, text: Text }
@@ -16,12 +16,14 @@ pub type Library {
 pub fn Library.new(files: [ChartFile], unread: [Text] = []) -> Library {
   var tunes = List<Tune>(), problems = copy unread, seen = Set<Text>()
   for file in files {
-    for source in chart.split(file.text.trim_prefix("\u{feff}")) {
+    sources = chart.split(file.text.trim_prefix("\u{feff}"))
+    for index, source in sources {
       // A second copy of a chart would be listed twice, and be its own best link.
       text = source.text()
       if seen.has(text) { continue }
       tune = Tune.new(chart.parse(source)) catch mistake {
-        problems.push("{file.name}:{mistake.line}: {mistake.message}")
+        name = chart_name(sources, index)
+        problems.push("{file.name}:{mistake.line}: {mistake.message} (in {name})")
         continue
       }
 
@@ -32,6 +34,12 @@ pub fn Library.new(files: [ChartFile], unread: [Text] = []) -> Library {
 
   tunes.sort_by(tune => unicode.name_key(tune.chart.title))
   Library { tunes, problems }
+}
+
+fn chart_name(sources: [Source], index: Size) -> Text {
+  if sources[index].title() is some(title) { return title }
+  if index > 0 and sources[index - 1].title() is some(above) { return "the chart after {above}" }
+  "a chart with no title"
 }
 
 const sample_files = embed "../charts/"

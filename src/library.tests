@@ -4,8 +4,18 @@ test "a mistake is named with its line, and costs only its own chart" {
   text = "Title: b\n| C |\nTitle: Wrong\n|: C |\nTitle: C\n| H |\nTitle: A\n| C |"
   library = Library.new([ChartFile { name: "set.chart", text }])
   expect titles(library) == ["A", "b"]
-  expect library.problems
-    == ["set.chart:4: this repeat has no :| to close it", "set.chart:6: H isn't a chord"]
+  expect library.problems == [
+    "set.chart:4: this repeat has no :| to close it (in Wrong)",
+    "set.chart:6: H isn't a chord (in C)",
+  ]
+}
+
+test "a chart with no title is named by the one above it, if that has one" {
+  text = "| C |\nTitle: A\n| C |\nTitle:\n| C |"
+  expect Library.new([ChartFile { name: "set.chart", text }]).problems == [
+    "set.chart:1: a chart begins with Title: and a name (in a chart with no title)",
+    "set.chart:4: a chart begins with Title: and a name (in the chart after A)",
+  ]
 }
 
 test "a copy of a chart is loaded once, but another arrangement is kept" {

@@ -44,7 +44,7 @@ test "it shows the charts that it's given, and reports those it can't read" {
   Fs.files["set.chart"] = copy "Title: Opener\n| C |\nTitle: Closer\n| H |".bytes
   Stdin.after(1s, "\x11")
   expect main() == 0 and Stdout.out.contains("Opener") and not Stdout.out.contains("Avalon")
-  expect Log.lines == ["set.chart:4: H isn't a chord"]
+  expect Log.lines == ["set.chart:4: H isn't a chord (in Closer)"]
 }
 
 test "it stops if there's nothing to search" {

@@ -91,7 +91,7 @@ test "the selected tune stays selected while the list changes around it" {
 test "charts that were left out are counted, and Ctrl-O says why" {
   var desk = Desk.new(charts + "\nTitle: Delta\n| H |")
   expect desk.press("").has("1 chart or file left out. Ctrl-O says why.")
-  expect desk.press("\x0f").any(line => line.contains("set.chart:12: H isn't a chord"))
+  expect desk.press("\x0f").any(line => line.contains("set.chart:12: H isn't a chord (in Delta)"))
   expect desk.titles(escape) == "Alpha Beta Gamma"
 }
 
