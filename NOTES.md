@@ -6,6 +6,10 @@
 - **How simple is a "simpler form"?** We assume a chord's family, so that C6, Cmaj7 and C are one
   chord, as are Cm7 and Cm, but C7 isn't C.
 - **Does a tune's last bar lead back to its first?** We assume not, unless the chart says so.
+- **Is a stray line below a chart's bars its own mistake, or the next chart's damaged title?** The
+  text can't always say. For rule 7 we assume a title, so `Solos here` in the middle of a chart is
+  reported, and the bars above it are loaded as the tune. If a title is gone altogether, what follows
+  is read as more of the chart above, up to a heading that it already has.
 
 ## Rules that must always hold
 1. Typing my chords in another key finds the same tunes, at the same bars.
@@ -35,4 +39,7 @@
   accidental. Concert pitch keeps the chart's spelling.
 - Hidden files in a folder are skipped, and an identical copy of a chart is loaded once.
 - Unread charts are also named on standard error. If none can be read, the program exits with 1.
-- A chart runs up to the next `Title:`, so a misspelled one is reported as a mistake in the chart above.
+- A chart runs up to the next `Title:`. Once its music has begun, it also ends at any other line
+  that may be a damaged title: an unknown or repeated heading, or words with no bar line. What follows
+  is reported as a chart with no title. Bare chords, and directions such as `D.S. al Coda` or
+  `Tempo:`, are mistakes in the chart that they're in.

@@ -50,19 +50,43 @@ pub fn Source.title(self) -> Str? {
   if name == "title" and not value.is_empty() { value } else { none }
 }
 
-// Splits a file at each title, so that a mistake in one chart leaves the others readable.
+// Splits a file into its charts, so that a mistake in one leaves the others readable. A title can
+// be damaged in any way, so below a chart's first bar, any line that isn't its own begins another.
 pub fn split(file: Str) -> List<Source> {
-  var sources = List<Source>()
+  var sources = List<Source>(), headings = Set<Text>(), has_bars = false
   for index, padded in file.lines() {
-    text = padded.trim()
+    // Files that were joined into one may each have begun with a byte order mark.
+    text = padded.trim_prefix("\u{feff}").trim()
     if text.is_empty() or text.starts_with("#") { continue }
-    is_title = heading(text) is some((name, _)) and name == "title"
-    if is_title or sources.is_empty() { sources.push(Source { lines: [] }) }
+    name = heading(text).map(((name, _)) => name)
+    if name == "title" or sources.is_empty() or (has_bars and not continues_chart(text, headings)) {
+      sources.push(Source { lines: [] })
+      (headings, has_bars) = (Set(), false)
+    }
+
+    if name is some(given) { headings.add(given) } else if is_music(text) { has_bars = true }
     sources[sources.size - 1].lines.push(Line { number: index + 1, text })
   }
 
   sources
 }
+
+// The format has none of these, but they're no damaged titles either. They stay in their chart as
+// mistakes, so that it isn't loaded as if it ended there.
+const direction_headings = ["tempo", "time", "feel", "style"]
+const direction_words = ["d.c.", "d.s.", "al", "to", "coda", "fine", "segno"]
+
+// Whether a line belongs to the chart above it, which has some bars and these headings.
+fn continues_chart(text: Str, headings: Set<Text>) -> Bool {
+  (name, value) = heading(text) else return is_music(text)
+    or text.words()
+      .all(word => parse_slot(word) is not none or direction_words.has(word.lower_ascii()))
+
+  if name is "composer" | "key" | "form" { return not headings.has(name) }
+  direction_headings.has(name) or value.starts_with("|")
+}
+
+fn is_music(text: Str) -> Bool { text.has('|') or text.starts_with("[") }
 
 // Reads a line such as "Title: Avalon" as its name, in lower case, and its value.
 fn heading(text: Str) -> (Text, Str)? {
@@ -82,13 +106,14 @@ type Reader {
 }
 
 pub fn parse(source: Source) -> Chart {
+  if source.title() is none and source.lines.first() is some(first) {
+    fail Mistake { line: first.number, message: "a chart begins with Title: and a name" }
+  }
+
   var reader = Reader {}
   for line in source.lines {
     reader.line = line.number
     reader.read_line(line.text)
-    if reader.chart.title.is_empty() {
-      fail reader.mistake("a chart begins with Title: and a name")
-    }
   }
 
   if reader.opening is some(line) { fail Mistake { line, message: "no bar follows this |:" } }
@@ -167,7 +192,7 @@ fn Reader.read_cell(edit self, cell: Str, follows_bar_line: Bool) {
     } else if bar.slots.is_empty() and bar.ending.is_empty() and word.bytes[0].is_digit() {
       bar.ending = @read_ending(word)
     } else {
-      bar.slots.push(@read_slot(word))
+      bar.slots.push(parse_slot(word) else fail @mistake("{word} isn't a chord"))
     }
   }
 
@@ -217,11 +242,11 @@ fn Reader.read_ending(self, word: Str) -> List<Pass> {
 
 fn parse_pass(digits: Str) -> Pass? { Pass.of(try digits.parse_digits(10)) }
 
-fn Reader.read_slot(self, word: Str) -> Slot {
+fn parse_slot(word: Str) -> Slot? {
   match word {
     "/" => :hold
     "%" => :last_bar
     "N.C." | "NC" => :no_chord
-    else => :chord(chord.parse(word) else fail @mistake("{word} isn't a chord"))
+    else => :chord(try chord.parse(word))
   }
 }

@@ -16,7 +16,7 @@ pub type Library {
 pub fn Library.new(files: [ChartFile], unread: [Text] = []) -> Library {
   var tunes = List<Tune>(), problems = copy unread, seen = Set<Text>()
   for file in files {
-    sources = chart.split(file.text.trim_prefix("\u{feff}"))
+    sources = chart.split(file.text)
     for index, source in sources {
       // A second copy of a chart would be listed twice, and be its own best link.
       text = source.text()

@@ -53,3 +53,56 @@ test "no damage to a chart costs its neighbors" (choices: List<u8>, junk: Text) 
   expect titles(library).has("Before") and titles(library).has("Past")
   expect titles(library).has("Damaged") or not library.problems.is_empty()
 }
+
+fn library_of(text: Str) -> Library { Library.new([ChartFile { name: "set.chart", text }]) }
+
+// Its form is at its foot, to show that the chart isn't cut short.
+const opener = "Title: Opener\nKey: C\n[A] | C | F |\nForm: A A\n"
+
+test "a damaged title costs only its own chart" {
+  title = each(
+    "Titel: Next",
+    "Song: Next",
+    "Title Next",
+    "Title : Next",
+    "Title; Next",
+    ": Next",
+    "Titel: This | That",
+    "A Foggy Day",
+    "Key: F",
+  )
+  library = library_of(
+    opener + title + each("", "\n| G |", "\nComposer: X\n[B] | G |") + "\nTitle: Past\n| D |"
+  )
+  expect titles(library) == ["Opener", "Past"]
+  expect library.tunes[0].chart == library_of(opener).tunes[0].chart
+  expect library.problems
+    == ["set.chart:5: a chart begins with Title: and a name (in the chart after Opener)"]
+}
+
+test "no slip of one key in Title: costs the chart above" {
+  (title, at) = ("Title: Next", each(0..6))
+  for key in 32..127 {
+    // With either of these, it's a line of music.
+    if key == '|' or (key == '[' and at == 0) { continue }
+    typed = "{Char(u8(key))}"
+    for rest in [typed + title[at..], typed + title[at + 1..], copy title[at + 1..]] {
+      library = library_of("{opener}{title[..at]}{rest}\nKey: G\n| G |")
+      expect library.tunes.any(tune => tune.chart == library_of(opener).tunes[0].chart)
+      expect library.tunes.size + library.problems.size == 2
+    }
+  }
+}
+
+test "a stray line of music or a direction doesn't load half of a chart" {
+  stray = each("C F / G", "D.S. al Coda", "Fine", "Tempo: 120", "Time: 3/4", "Bridge: | D |")
+  library = library_of("Title: Opener\n| C |\n{stray}\n| G |")
+  expect library.tunes.is_empty() and library.problems.size == 1
+  expect library.problems[0].starts_with("set.chart:3: ")
+    and library.problems[0].ends_with("(in Opener)")
+}
+
+test "files that were joined may each have a byte order mark" {
+  library = library_of("\u{feff}Title: A\n| C |\n\u{feff}Title: B\n| C |")
+  expect titles(library) == ["A", "B"] and library.problems.is_empty()
+}
