@@ -38,6 +38,7 @@
 - A transposed part takes the easier of two enharmonic keys, and never has E#, B#, Cb, Fb or a double
   accidental. Concert pitch keeps the chart's spelling.
 - Hidden files in a folder are skipped, and an identical copy of a chart is loaded once.
+- A byte that isn't UTF-8 is read as U+FFFD. A file with such bytes and no title is left out whole.
 - Unread charts are also named on standard error. If none can be read, the program exits with 1.
 - A chart runs up to the next `Title:`. Once its music has begun, it also ends at any other line
   that may be a damaged title: an unknown or repeated heading, or words with no bar line. What follows

@@ -1,5 +1,6 @@
 // Reads charts from the files and folders that the user names.
 import io
+import ./chart
 import ./library { ChartFile, Library }
 
 type Loader { files: List<ChartFile> = [], unread: List<Text> = [] }
@@ -30,7 +31,14 @@ fn Loader.read_path(edit self, path: Path) {
 }
 
 fn Loader.read_file(edit self, path: Path) {
-  @files.push(ChartFile { name: path.display(), text: io.read_text(path) })
+  // One accent in an older encoding mustn't cost every chart in the file.
+  bytes = io.read(path)
+  text = bytes.utf8_lossy()
+  if bytes.utf8() is none and chart.split(text).all(source => source.title() is none) {
+    fail io.error(path, :not_utf8)
+  }
+
+  @files.push(ChartFile { name: path.display(), text })
 }
 
 fn is_hidden(path: Str) -> Bool { path.split('/').any(name => name.starts_with(".")) }

@@ -31,3 +31,11 @@ test "files that can't be read are named, and the rest are loaded" {
   expect library.problems
     == ["gone.chart: no such file or folder", "book/a.chart: it isn't UTF-8 text"]
 }
+
+test "a byte that isn't UTF-8 costs at most its own chart" {
+  text = "Title: Before\n| C |\nTitle: Caf?\n| C |\nTitle: Damaged\n| C? |\nTitle: Past\n| C |"
+  Fs.files["set.chart"] = text.bytes.map(byte => if byte == '?' { 0xe9 } else { byte })
+  library = load(["set.chart"])
+  expect titles(library) == ["Before", "Caf\u{fffd}", "Past"]
+  expect library.problems == ["set.chart:6: C\u{fffd} isn't a chord (in Damaged)"]
+}
