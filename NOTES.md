@@ -37,6 +37,8 @@
   `+ match` first in a tie. Following one makes the shared chords the match.
 - A transposed part takes the easier of two enharmonic keys, and never has E#, B#, Cb, Fb or a double
   accidental. Concert pitch keeps the chart's spelling.
+- The easier key has fewer sharps or flats. A chart with no `Key` is in that of its last chord, if it
+  also begins on that root. If not, or in a tie, the part keeps its roots nearest to the natural notes.
 - Hidden files in a folder are skipped, and an identical copy of a chart is loaded once.
 - A byte that isn't UTF-8 is read as U+FFFD. A file with such bytes and no title is left out whole.
 - Unread charts are also named on standard error. If none can be read, the program exits with 1.

@@ -2,6 +2,7 @@
 import ./chart { Chart }
 import ./chord { Chord }
 import ./note { Note, Pitch, pitch_of }
+import ./quality
 
 // `sounds` is the pitch that's heard when the player reads a C.
 pub table Instrument | key: Str | sounds: Pitch | players: Str {
@@ -28,18 +29,50 @@ const sharpest_note = 10
 
 // How one tune is written for one instrument: each note moves `shift` along the line of fifths.
 pub type Part { pub readonly instrument: Instrument, shift: Int }
-  claim -12 < @shift < 12 and pitch_of(@shift * 7 + @instrument.sounds) == 0
+  claim -36 < @shift < 36 and pitch_of(@shift * 7 + @instrument.sounds) == 0
 
 // Any key can be written with sharps or with flats. This chooses once for the whole tune, and takes
-// whichever keeps its roots nearer to the natural notes, so that it's in Db and not in C#.
+// the shorter key signature, so that it's in Db and not in C#. Between F# and Gb, or if the key
+// isn't known, it takes whichever keeps the roots nearer to the natural notes.
 pub fn Part.new(chart: Chart, instrument: Instrument) -> Part {
   claim result.instrument == instrument
 
+  // No other spelling of the part's key has fewer sharps or flats.
+  claim if instrument is not :concert and chart.key is some(key) {
+    every root: Note {
+      root.pitch() != result.write(key).root.pitch()
+        or signature(result.write(key)).abs() <= signature(Chord { ..key, root }).abs()
+    }
+  }
+
   if instrument is :concert { return Part { instrument, shift: 0 } }
-  sharpward = (-7 * instrument.sounds).floor_mod(12)
+  concert = concert_signature(chart)
+  sharps = ((concert else 0) - 7 * instrument.sounds).floor_mod(12)
+  sharpward = sharps - (concert else 0)
   flatward = sharpward - 12
-  is_sharpward = remoteness(chart, sharpward) < remoteness(chart, flatward)
+  is_sharpward = if concert is none or sharps == 6 {
+    remoteness(chart, sharpward) < remoteness(chart, flatward)
+  } else {
+    sharps < 6
+  }
+
   Part { instrument, shift: if is_sharpward { sharpward } else { flatward } }
+}
+
+// The number of sharps in a key's signature, which is negative for flats.
+fn signature(key: Chord) -> Int {
+  key.root.fifths - if quality.is_minor(key.tones) { 3 } else { 0 }
+}
+
+// A chart with no Key is taken to be in the key of its last chord, if it also begins on that root.
+fn concert_signature(chart: Chart) -> Int? {
+  if chart.key is some(key) { return signature(key) }
+  chords = chart.bars.flat_map(bar => bar.slots.filter_map(slot => {
+    if slot is :chord(chord) { some(chord) } else { none }
+  }))
+
+  (first, last) = (try chords.first(), try chords.last())
+  if first.root == last.root { signature(last) } else { none }
 }
 
 fn remoteness(chart: Chart, shift: Int) -> Int {
@@ -48,11 +81,20 @@ fn remoteness(chart: Chart, shift: Int) -> Int {
   }))
 }
 
+// A white key has its plain name, and a black key has one sharp or flat.
+pub spec fn is_easy_to_read(note: Note) -> Bool {
+  accidentals = (note.fifths + 1).floor_div(7).abs()
+  accidentals == if note.pitch() is 1 | 3 | 6 | 8 | 10 { 1 } else { 0 }
+}
+
 pub fn Part.write(self, chord: Chord) -> Chord {
   // The player sounds the chord that's in the chart, with the same bass.
   claim result.harmony().up(@instrument.sounds) == chord.harmony()
   claim result.suffix == chord.suffix
   claim if @instrument is :concert { result == chord }
+  claim if @instrument is not :concert {
+    is_easy_to_read(result.root) and is_easy_to_read(result.bass else result.root)
+  }
 
   if @instrument is :concert { return chord }
   Chord { ..chord, root: @write_note(chord.root), bass: chord.bass.map(bass => @write_note(bass)) }
@@ -60,6 +102,7 @@ pub fn Part.write(self, chord: Chord) -> Chord {
 
 fn Part.write_note(self, concert: Note) -> Note {
   claim pitch_of(result.pitch() + @instrument.sounds) == concert.pitch()
+  claim is_easy_to_read(result)
 
   // Twelve fifths come back to the same pitch.
   fifths = concert.fifths + @shift

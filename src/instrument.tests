@@ -1,7 +1,7 @@
 import ./fixtures { tune_of }
 
-fn written(symbols: Str, instrument: Instrument) -> Text {
-  part = Part.new(tune_of("| {symbols} |").chart, instrument)
+fn written(symbols: Str, instrument: Instrument, headings: Str = "") -> Text {
+  part = Part.new(tune_of("{headings}\n| {symbols} |").chart, instrument)
   symbols.words()
     .map(symbol => part.name_of(chord.parse(symbol) else panic("not a chord")))
     .join(" ")
@@ -15,6 +15,31 @@ expect written("Cb7 E#dim", :concert) == "Cb7 E#dim"
 test "a part is written in the easier of two keys" {
   expect written("C#m7 F#7 B", :b_flat) == "Ebm7 Ab7 Db"
   expect written("Bm7 E7 A", :b_flat) == "C#m7 F#7 B"
+}
+
+test "borrowed chords don't push a part into the harder key" {
+  expect written("E G#m7 C#m7 F#m7 B7/D# E C G D C E", :e_flat, each("Key: E", ""))
+    == "Db Fm7 Bbm7 Ebm7 Ab7/C Db A E B A Db"
+}
+
+test "every key is written as one that players know, whatever the chords" {
+  (mode, known) = each(
+    ("", "Gb Db Ab Eb Bb F C G D A E B F#"),
+    ("m", "Ebm Bbm Fm Cm Gm Dm Am Em Bm F#m C#m G#m D#m"),
+  )
+  instrument = each(Instrument.all[1..])
+  for fifths in -15..=19 {
+    for symbol in ["Fb", "D", "B#"] {
+      chart = tune_of("Key: {Note { fifths }.name()}{mode}\n| {symbol} |").chart
+      key = chart.key else panic("it has a key")
+      expect known.words().has(Part.new(chart, instrument).name_of(key))
+    }
+  }
+}
+
+test "between six sharps and six flats, the chords decide" {
+  expect written("E A D", :b_flat, "Key: E") == "F# B E"
+  expect written("E G#7 C#7", :b_flat, "Key: E") == "Gb Bb7 Eb7"
 }
 
 test "a part has no E sharp, C flat or double accidental" {

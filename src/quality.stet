@@ -125,13 +125,15 @@ pub fn parse(written: Str) -> Tones? {
   if reader.rest.is_empty() { reader.tones } else { none }
 }
 
+// Beside a major third, a minor third is really a sharp ninth.
+pub fn is_minor(tones: Tones) -> Bool { has(tones, minor_third) and not has(tones, major_third) }
+
 // Returns the plain chord of this one's family: major, minor, dominant, half-diminished, diminished
 // or augmented.
 pub fn simplified(tones: Tones) -> Tones {
-  // Beside a major third, a minor third is really a sharp ninth. The same goes for fifths.
-  is_minor = has(tones, minor_third) and not has(tones, major_third)
+  // Beside a plain fifth, a flat or a sharp one is really an ornament.
   is_fifth_altered = not has(tones, fifth)
-  if is_minor {
+  if is_minor(tones) {
     if is_fifth_altered and has(tones, flat_fifth) { diminished | (tones & seventh) } else { minor }
   } else if has(tones, seventh) {
     major | seventh
