@@ -42,14 +42,29 @@ pub type Progression {
   pub readonly starts: List<Size>,
 }
 
+// Whether `starts` cuts all of `sounds` into runs, each of which holds its one of the `changes`.
+pub spec fn marks_runs(starts: [Size], changes: [Sound], sounds: [Sound]) -> Bool {
+  starts.size == changes.size
+    and (starts.first() else sounds.size) == 0
+    and (every start in starts { start < sounds.size })
+    and (every i in 0..starts.size {
+      every j in i + 1..starts.size { starts[i] < starts[j] }
+    })
+    and every i in 0..starts.size {
+      every at in starts[i]..(starts.get(i + 1) else sounds.size) { sounds[at] == changes[i] }
+    }
+}
+
 // Chords are simplified first, so C6 followed by Cmaj7 is one simple chord that's held.
 pub fn Progression.new(sounds: [Sound], detail: Detail) -> Progression {
   claim result.changes == without_holds(in_detail(sounds, detail))
+  claim marks_runs(result.starts, result.changes, in_detail(sounds, detail))
 
   heard = sounds.map(sound => sound.map(harmony => harmony.in_detail(detail)))
   var changes = List<Sound>(), starts = List<Size>()
   for at, sound in heard {
     invariant changes == without_holds(heard[..at])
+    invariant marks_runs(starts, changes, heard[..at])
 
     if at == 0 or heard[at - 1] != sound {
       changes.push(sound)
