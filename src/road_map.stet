@@ -1,5 +1,8 @@
 // The order in which a chart's bars are played.
+part proofs/road_map
+
 import ./chart { Bar, Chart, Form, Mistake, Pass }
+import ./performance { has_ending, read_from, read_on }
 
 // The bars from `first` up to, but not including, `end`.
 data Span { first: Size, end: Size }
@@ -53,20 +56,40 @@ fn play_form(chart: Chart, form: Form) -> List<Size> {
 
 // A repeat with no opening may go back to the first bar if its first sign is before `top_end`.
 fn play(bars: [Bar], top_end: Size) -> List<Size> {
+  claim if succeeds { result == read_from(bars, 0) }
+
   var order = List<Size>(), at: Size = 0
   first_sign = bars[..top_end].first_where(bar => has_sign(bar))
   repeats_from_top = first_sign is some(bar) and not bar.opens_repeat
   while at < bars.size {
+    invariant if at == 0 or is_fresh_start(bars, at) {
+      read_from(bars, 0) == order + read_from(bars, at)
+    }
+
     is_repeat = bars[at].opens_repeat or (at == 0 and repeats_from_top)
     passage = if is_repeat { read_repeat(bars, at) } else { read_single_bar(bars, at) }
-    for ending in passage.endings {
-      for bar in passage.body.first..passage.body.end { order.push(bar) }
-      for bar in ending.first..ending.end { order.push(bar) }
-      at = max(at, ending.end)
-    }
+    passage.play(edit order)
+    at = passage.endings[passage.endings.size - 1].end
   }
 
   order
+}
+
+fn Passage.play(self, edit order: List<Size>) {
+  claim order == old order + passes(@body, @endings, @endings.size)
+
+  for index, ending in @endings {
+    invariant order == old order + passes(@body, @endings, index)
+
+    @body.play(edit order)
+    ending.play(edit order)
+  }
+}
+
+fn Span.play(self, edit order: List<Size>) {
+  claim order == old order + range_list(@first, @end)
+
+  for bar in @first..@end { order.push(bar) }
 }
 
 fn has_sign(bar: Bar) -> Bool {
@@ -80,6 +103,10 @@ fn without_endings(body: Span, times: Pass) -> Passage {
 }
 
 fn read_single_bar(bars: [Bar], at: Size) -> Passage {
+  claim if succeeds { is_read_as(bars, at, result.body, result.endings) } by {
+    reads_single_bar(bars, result.body, result.endings)
+  }
+
   if has_sign(bars[at]) {
     fail mistake(bars[at], "there's no |: for this repeat to go back to")
   }
@@ -88,15 +115,23 @@ fn read_single_bar(bars: [Bar], at: Size) -> Passage {
 }
 
 fn read_repeat(bars: [Bar], first: Size) -> Passage {
+  claim if succeeds { is_read_as(bars, first, result.body, result.endings) }
+
   for at in first..bars.size {
+    invariant at == first or is_straight(bars, first, at)
+
     bar = bars[at]
     if at > first and bar.opens_repeat { break }
     if not bar.ending.is_empty() {
-      return Passage { body: Span { first, end: at }, endings: read_endings(bars, at) }
+      passage = Passage { body: Span { first, end: at }, endings: read_endings(bars, at) }
+      proof reads_passes_with_endings(bars, passage.body, passage.endings, passage.endings.size)
+      return passage
     }
 
     if bar.closes_repeat {
-      return without_endings(Span { first, end: at + 1 }, bar.times else 2)
+      passage = without_endings(Span { first, end: at + 1 }, bar.times else 2)
+      proof reads_plain_passes(bars, passage.body, passage.endings, passage.endings.size)
+      return passage
     }
   }
 
@@ -105,17 +140,36 @@ fn read_repeat(bars: [Bar], first: Size) -> Passage {
 
 // Returns the ending for each pass of a repeat whose first ending begins at `first`.
 fn read_endings(bars: [Bar], first: Size) -> List<Span> {
-  var by_pass = Map<Int, Span>(), at = first
+  claim if succeeds { are_endings(bars, first, result) }
+
+  var by_pass = Map<Pass, Span>(), last_pass: Pass = 2, at = first
   loop {
+    invariant first <= at and (at == first or at < bars.size)
+    invariant every later in first + 1..=at { not bars[later].opens_repeat }
+    invariant has_endings_up_to(bars, first, at, by_pass)
+    invariant every pass, span in by_pass {
+      pass <= last_pass and first <= span.first and span.end <= at and is_ending(bars, span, pass)
+    }
+
     // An ending that doesn't go back runs into the music after it, so its first bar will do.
     closing = closing_bar(bars, at)
     span = Span { first: at, end: (closing else at) + 1 }
-    for pass in bars[at].ending {
+    for index, pass in bars[at].ending {
+      invariant has_endings_up_to(bars, first, at, by_pass)
+      invariant every earlier in bars[at].ending[..index] { by_pass.get(earlier) == span }
+      invariant every other, its in by_pass {
+        other <= last_pass
+          and first <= its.first
+          and its.end <= span.end
+          and is_ending(bars, its, other)
+      }
+
       if by_pass.has(pass) {
         fail mistake(bars[at], "there are two endings numbered {pass}")
       }
 
       by_pass[pass] = span
+      last_pass = max(last_pass, pass)
     }
 
     at = span.end
@@ -124,7 +178,10 @@ fn read_endings(bars: [Bar], first: Size) -> List<Span> {
   }
 
   var endings = List<Span>()
-  for pass in 1..=max(by_pass.size, 2) {
+  for pass in 1..last_pass + 1 {
+    invariant endings.size == pass - 1
+    invariant every index, span in endings { by_pass.get(index + 1) == span }
+
     endings.push(by_pass.get(pass) else fail mistake(bars[first], "ending {pass} is missing"))
   }
 
@@ -134,6 +191,12 @@ fn read_endings(bars: [Bar], first: Size) -> List<Span> {
 
 // Finds the :| of the ending that begins at `first`, if it has one.
 fn closing_bar(bars: [Bar], first: Size) -> Size? {
+  claim if result is some(last) {
+    first <= last < bars.size and every at in first + 1..=last {
+      bars[at].ending.is_empty() and not bars[at].opens_repeat and not bars[at - 1].closes_repeat
+    }
+  }
+
   for at in first..bars.size {
     if at > first and (bars[at].opens_repeat or not bars[at].ending.is_empty()) { break }
     if bars[at].closes_repeat { return at }

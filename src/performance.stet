@@ -1,0 +1,40 @@
+// What a band plays from a chart, for claims to compare the code with. None of this is built.
+//
+// It reads a bar at a time, as a player does, and shares no code with road_map.stet, which takes a
+// repeat apart first. Keep the two separate, so that one slip can't change both.
+import ./chart { Bar, Pass }
+
+// The bars that are played from `at` on. The player is on this `pass` through a repeat that begins
+// at `top`, and `bracket` has the numbers of the last ending that began on the way, if any.
+pub spec fn read_on(bars: [Bar], at: Int, top: Int, pass: Pass, bracket: [Pass]) -> [Int] {
+  decreases (bars.size - top, 99 - pass, bars.size - at)
+
+  if not (0 <= top <= at < bars.size) { return [] }
+  bar = bars[at]
+  if bar.opens_repeat and at > top { return read_on(bars, at, at, 1, []) }
+  ending: [Pass] = if bar.ending.is_empty() { bracket } else { bar.ending }
+  if not ending.is_empty() and not ending.has(pass) {
+    return read_on(bars, at + 1, top, pass, ending)
+  }
+
+  has_next_pass = if ending.is_empty() {
+    pass < (bar.times else 2)
+  } else {
+    pass < 99 and has_ending(bars, top, pass + 1)
+  }
+
+  if bar.closes_repeat and has_next_pass { return [at] + read_on(bars, top, top, pass + 1, []) }
+  [at] + read_on(bars, at + 1, top, pass, ending)
+}
+
+// Whether there's an ending for this pass from `at` on, before another repeat opens.
+pub spec fn has_ending(bars: [Bar], at: Int, pass: Pass) -> Bool {
+  decreases bars.size - at
+
+  if not (0 <= at < bars.size) { return false }
+  bars[at].ending.has(pass)
+    or (at + 1 < bars.size and not bars[at + 1].opens_repeat and has_ending(bars, at + 1, pass))
+}
+
+// The bars that are played if the band starts at `first`.
+pub spec fn read_from(bars: [Bar], first: Int) -> [Int] { read_on(bars, first, first, 1, []) }
