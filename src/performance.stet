@@ -2,7 +2,7 @@
 //
 // It reads a bar at a time, as a player does, and shares no code with road_map.stet, which takes a
 // repeat apart first. Keep the two separate, so that one slip can't change both.
-import ./chart { Bar, Pass }
+import ./chart { Bar, Chart, Pass }
 
 // The bars that are played from `at` on. The player is on this `pass` through a repeat that begins
 // at `top`, and `bracket` has the numbers of the last ending that began on the way, if any.
@@ -38,3 +38,23 @@ pub spec fn has_ending(bars: [Bar], at: Int, pass: Pass) -> Bool {
 
 // The bars that are played if the band starts at `first`.
 pub spec fn read_from(bars: [Bar], first: Int) -> [Int] { read_on(bars, first, first, 1, []) }
+
+// A form plays a section as if it were a chart of its own.
+pub spec fn read_section(chart: Chart, index: Int) -> [Int] {
+  first = chart.sections.get(index)?.first_bar else return []
+  end = chart.sections.get(index + 1)?.first_bar else chart.bars.size
+  if not (first <= end <= chart.bars.size) { return [] }
+  read_from(chart.bars[first..end], 0).map(bar => first + bar)
+}
+
+// The bars of the sections with these names, one after another.
+pub spec fn read_form(chart: Chart, names: [Text]) -> [Int] {
+  name = names.last() else return []
+  index = chart.sections.find_where(section => section.name == name) else return []
+  read_form(chart, names[..names.size - 1]) + read_section(chart, index)
+}
+
+// The index of each bar that's played, in order.
+pub spec fn bars_played(chart: Chart) -> [Int] {
+  if chart.form is some(form) { read_form(chart, form.names) } else { read_from(chart.bars, 0) }
+}

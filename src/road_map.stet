@@ -2,7 +2,7 @@
 part proofs/road_map
 
 import ./chart { Bar, Chart, Form, Mistake, Pass }
-import ./performance { has_ending, read_from, read_on }
+import ./performance { bars_played, has_ending, read_form, read_from, read_on, read_section }
 
 // The bars from `first` up to, but not including, `end`.
 data Span { first: Size, end: Size }
@@ -13,6 +13,8 @@ data Passage { body: Span, endings: List<Span> }
 
 // Returns the index of each bar that's played, in order.
 pub fn play_order(chart: Chart) -> List<Size> {
+  claim if succeeds { result == bars_played(chart) }
+
   if chart.form is some(form) { return play_form(chart, form) }
 
   // A :| with no |: goes back to the top. After a second section begins, it's as likely that the
@@ -23,12 +25,22 @@ pub fn play_order(chart: Chart) -> List<Size> {
 
 // With a form, each section is played whole, so a repeat has to stay inside its section.
 fn play_form(chart: Chart, form: Form) -> List<Size> {
+  claim if succeeds { result == read_form(chart, form.names) }
+
   if chart.sections.first()?.first_bar != 0 {
     fail mistake(chart.bars[0], "with a form, every bar has to be in a section")
   }
 
   var orders = Map<Text, List<Size>>()
   for index, section in chart.sections {
+    invariant every done in 0..index {
+      orders.get(chart.sections[done].name) is some(its) and its == read_section(chart, done)
+    }
+
+    invariant every name, _ in orders {
+      any named in chart.sections { named.name == name }
+    }
+
     if orders.has(section.name) {
       fail Mistake {
         line: section.line,
@@ -46,7 +58,9 @@ fn play_form(chart: Chart, form: Form) -> List<Size> {
   }
 
   var whole = List<Size>()
-  for name in form.names {
+  for index, name in form.names {
+    invariant whole == read_form(chart, form.names[..index])
+
     whole.extend(orders.get(name)
       else fail Mistake { line: form.line, message: "there's no section {name}" })
   }
