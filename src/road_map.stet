@@ -9,11 +9,16 @@ data Span { first: Size, end: Size }
 
 // Bars that are played once for each item of `endings`, and followed each time by that ending. A
 // plain repeat's endings are empty, and a bar outside any repeat has one empty ending.
-data Passage { body: Span, endings: List<Span> }
+data Passage { body: Span, endings: List<Span> } where not endings.is_empty()
 
 // Returns the index of each bar that's played, in order.
 pub fn play_order(chart: Chart) -> List<Size> {
   claim if succeeds { result == bars_played(chart) }
+
+  // No bar that's written is hidden from a search.
+  claim if succeeds {
+    every bar in 0..chart.bars.size { result.has(bar) }
+  }
 
   if chart.form is some(form) { return play_form(chart, form) }
 
@@ -26,6 +31,9 @@ pub fn play_order(chart: Chart) -> List<Size> {
 // With a form, each section is played whole, so a repeat has to stay inside its section.
 fn play_form(chart: Chart, form: Form) -> List<Size> {
   claim if succeeds { result == read_form(chart, form.names) }
+  claim if succeeds {
+    every bar in 0..chart.bars.size { result.has(bar) }
+  }
 
   if chart.sections.first()?.first_bar != 0 {
     fail mistake(chart.bars[0], "with a form, every bar has to be in a section")
@@ -36,6 +44,12 @@ fn play_form(chart: Chart, form: Form) -> List<Size> {
     invariant every done in 0..index {
       orders.get(chart.sections[done].name) is some(its) and its == read_section(chart, done)
     }
+
+    invariant every bar in 0..(chart.sections.get(index)?.first_bar else chart.bars.size) {
+      any done in 0..index { read_section(chart, done).has(bar) }
+    }
+
+    invariant every done in 0..index { form.names.has(chart.sections[done].name) }
 
     invariant every name, _ in orders {
       any named in chart.sections { named.name == name }
@@ -55,11 +69,17 @@ fn play_form(chart: Chart, form: Form) -> List<Size> {
     end = chart.sections.get(index + 1)?.first_bar else chart.bars.size
     order = play(chart.bars[section.first_bar..end], if index == 0 { end } else { 0 })
     orders[section.name] = order.map(bar => section.first_bar + bar)
+    prove every bar in section.first_bar..end { read_section(chart, index).has(bar) } by {
+      prove order.has(bar - section.first_bar)
+    }
   }
 
   var whole = List<Size>()
   for index, name in form.names {
     invariant whole == read_form(chart, form.names[..index])
+    invariant every done in form.names[..index] {
+      orders.get(done) is some(its) and every bar in its { whole.has(bar) }
+    }
 
     whole.extend(orders.get(name)
       else fail Mistake { line: form.line, message: "there's no section {name}" })
@@ -71,6 +91,9 @@ fn play_form(chart: Chart, form: Form) -> List<Size> {
 // A repeat with no opening may go back to the first bar if its first sign is before `top_end`.
 fn play(bars: [Bar], top_end: Size) -> List<Size> {
   claim if succeeds { result == read_from(bars, 0) }
+  claim if succeeds {
+    every bar in 0..bars.size { result.has(bar) }
+  }
 
   var order = List<Size>(), at: Size = 0
   first_sign = bars[..top_end].first_where(bar => has_sign(bar))
@@ -80,20 +103,31 @@ fn play(bars: [Bar], top_end: Size) -> List<Size> {
       read_from(bars, 0) == order + read_from(bars, at)
     }
 
+    invariant every bar in 0..at { order.has(bar) }
+
     is_repeat = bars[at].opens_repeat or (at == 0 and repeats_from_top)
     passage = if is_repeat { read_repeat(bars, at) } else { read_single_bar(bars, at) }
     passage.play(edit order)
-    at = passage.endings[passage.endings.size - 1].end
+    at = passage.end()
   }
 
   order
 }
 
+fn Passage.end(self) -> Size { @endings[@endings.size - 1].end }
+
 fn Passage.play(self, edit order: List<Size>) {
   claim order == old order + passes(@body, @endings, @endings.size)
+  claim every bar: Size {
+    if is_in_passage(bar, self) { order.has(bar) }
+  }
 
   for index, ending in @endings {
     invariant order == old order + passes(@body, @endings, index)
+    invariant every bar in @body.first..@body.end { index == 0 or order.has(bar) }
+    invariant every done in @endings[..index] {
+      every bar in done.first..done.end { order.has(bar) }
+    }
 
     @body.play(edit order)
     ending.play(edit order)
@@ -102,6 +136,7 @@ fn Passage.play(self, edit order: List<Size>) {
 
 fn Span.play(self, edit order: List<Size>) {
   claim order == old order + range_list(@first, @end)
+  claim every bar in @first..@end { order.has(bar) }
 
   for bar in @first..@end { order.push(bar) }
 }
@@ -130,6 +165,9 @@ fn read_single_bar(bars: [Bar], at: Size) -> Passage {
 
 fn read_repeat(bars: [Bar], first: Size) -> Passage {
   claim if succeeds { is_read_as(bars, first, result.body, result.endings) }
+  claim if succeeds {
+    every bar in first..result.end() { is_in_passage(bar, result) }
+  }
 
   for at in first..bars.size {
     invariant at == first or is_straight(bars, first, at)
@@ -154,11 +192,22 @@ fn read_repeat(bars: [Bar], first: Size) -> Passage {
 
 // Returns the ending for each pass of a repeat whose first ending begins at `first`.
 fn read_endings(bars: [Bar], first: Size) -> List<Span> {
+  require first < bars.size and not bars[first].ending.is_empty()
+
   claim if succeeds { are_endings(bars, first, result) }
+  claim if succeeds {
+    every bar in first..result[result.size - 1].end {
+      any span in result { is_in(bar, span) }
+    }
+  }
 
   var by_pass = Map<Pass, Span>(), last_pass: Pass = 2, at = first
   loop {
-    invariant first <= at and (at == first or at < bars.size)
+    invariant every bar in first..at {
+      any _, span in by_pass { is_in(bar, span) }
+    }
+
+    invariant first <= at < bars.size and not bars[at].ending.is_empty()
     invariant every later in first + 1..=at { not bars[later].opens_repeat }
     invariant has_endings_up_to(bars, first, at, by_pass)
     invariant every pass, span in by_pass {
@@ -170,6 +219,10 @@ fn read_endings(bars: [Bar], first: Size) -> List<Span> {
     span = Span { first: at, end: (closing else at) + 1 }
     for index, pass in bars[at].ending {
       invariant has_endings_up_to(bars, first, at, by_pass)
+      invariant every bar in first..at {
+        any _, its in by_pass { is_in(bar, its) }
+      }
+
       invariant every earlier in bars[at].ending[..index] { by_pass.get(earlier) == span }
       invariant every other, its in by_pass {
         other <= last_pass

@@ -1,6 +1,12 @@
 // Why a chart's passages, one after another, are what a player reads.
 part of road_map
 
+spec fn is_in(bar: Int, span: Span) -> Bool { span.first <= bar < span.end }
+
+spec fn is_in_passage(bar: Int, passage: Passage) -> Bool {
+  is_in(bar, passage.body) or any ending in passage.endings { is_in(bar, ending) }
+}
+
 // The bars of a passage's first few passes.
 spec fn passes(body: Span, endings: [Span], count: Int) -> [Int] {
   if not (0 < count <= endings.size) { return [] }
