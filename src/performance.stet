@@ -2,7 +2,8 @@
 //
 // It reads a bar at a time, as a player does, and shares no code with road_map.stet, which takes a
 // repeat apart first. Keep the two separate, so that one slip can't change both.
-import ./chart { Bar, Chart, Pass }
+import ./chart { Bar, Chart, Pass, Slot }
+import ./progression { Sound }
 
 // The bars that are played from `at` on. The player is on this `pass` through a repeat that begins
 // at `top`, and `bracket` has the numbers of the last ending that began on the way, if any.
@@ -58,3 +59,32 @@ pub spec fn read_form(chart: Chart, names: [Text]) -> [Int] {
 pub spec fn bars_played(chart: Chart) -> [Int] {
   if chart.form is some(form) { read_form(chart, form.names) } else { read_from(chart.bars, 0) }
 }
+
+// A sound, and the slot that the band is reading as it plays it. `step` counts the bars played
+// before.
+pub spec data Heard { step: Int, bar: Int, slot: Int, sound: Sound }
+
+// All that's been heard once these slots of a bar have been played, after `before`.
+pub spec fn after_slots(before: [Heard], step: Int, bar: Int, slots: [Slot]) -> [Heard] {
+  written = slots.last() else return before
+  slot = slots.size - 1
+  so_far = after_slots(before, step, bar, slots[..slot])
+  sounds: [Sound] = match written {
+    :chord(chord) => [some(chord.harmony())]
+    :no_chord => [none]
+    :hold => if so_far.last() is some(held) { [held.sound] } else { [] }
+    :last_bar => before.filter(heard => heard.step == step - 1).map(heard => heard.sound)
+  }
+
+  so_far + sounds.map(sound => Heard { step, bar, slot, sound })
+}
+
+// All that's heard if the bars are played in this order.
+pub spec fn heard_in(bars: [Bar], order: [Int]) -> [Heard] {
+  bar = order.last() else return []
+  written = bars.get(bar) else return []
+  step = order.size - 1
+  after_slots(heard_in(bars, order[..step]), step, bar, written.slots)
+}
+
+pub spec fn performance_of(chart: Chart) -> [Heard] { heard_in(chart.bars, bars_played(chart)) }

@@ -1,6 +1,7 @@
 // A chart as the band plays it, from the first bar to the last.
 import ./chart { Chart, Mistake }
 import ./chord { Chord, Detail }
+import ./performance { Heard, after_slots, heard_in }
 import ./progression { Progression, Sound }
 import ./road_map
 
@@ -40,20 +41,39 @@ pub fn Tune.new(take chart: Chart) -> Tune {
 
 // A / or a % refers to what was just played, which after a jump isn't what's written before it.
 fn play_beats(chart: Chart, steps: [Step]) -> List<Beat> {
+  spec order = steps.map(step => step.bar)
+  claim if succeeds {
+    as_heard(chart, steps, result) == heard_in(chart.bars, order)
+  }
+
   var beats = List<Beat>(), last_bar_start: Size = 0
   for step, played in steps {
+    invariant as_heard(chart, steps, beats) == heard_in(chart.bars, order[..step])
+    invariant step_starts_at(beats, step - 1, last_bar_start)
+
+    spec before = as_heard(chart, steps, beats)
+    proof last_step_is_the_tail(before, step - 1, last_bar_start)
     bar = chart.bars[played.bar]
     start = beats.size
     for slot, written in bar.slots {
+      invariant as_heard(chart, steps, beats)
+        == after_slots(before, step, played.bar, bar.slots[..slot])
+      invariant step_starts_at(beats, step, start)
+        and as_heard(chart, steps, beats)[..start] == before
+
       if beats.is_empty() and written is :hold | :last_bar {
         fail Mistake { line: bar.line, message: "a tune can't start with / or %" }
       }
 
+      spec so_far = beats
       match written {
         :chord(_) | :no_chord =>
           beats.push(Beat { step, slot, source: Place { bar: played.bar, slot } })
         :hold => beats.push(Beat { step, slot, source: beats[beats.size - 1].source })
         :last_bar => for earlier in last_bar_start..start {
+          invariant beats
+            == so_far + so_far[last_bar_start..earlier].map(beat => Beat { ..beat, step, slot })
+
           beats.push(Beat { step, slot, source: beats[earlier].source })
         }
       }
@@ -63,6 +83,39 @@ fn play_beats(chart: Chart, steps: [Step]) -> List<Beat> {
   }
 
   beats
+}
+
+// The sound of each beat, and where in the chart the band is.
+spec fn as_heard(chart: Chart, steps: [Step], beats: [Beat]) -> [Heard] {
+  beats.map(beat => Heard {
+    step: beat.step,
+    bar: steps.get(beat.step)?.bar else -1,
+    slot: beat.slot,
+    sound: written_sound(chart, beat.source),
+  })
+}
+
+spec fn written_sound(chart: Chart, place: Place) -> Sound {
+  bar = chart.bars.get(place.bar) else return none
+  if bar.slots.get(place.slot) is some(:chord(written)) { written.harmony() } else { none }
+}
+
+// Whether the beats from `start` on are of this step, and the others are of earlier ones.
+spec fn step_starts_at(beats: [Beat], step: Int, start: Size) -> Bool {
+  start <= beats.size and every at, beat in beats {
+    if at < start { beat.step < step } else { beat.step == step }
+  }
+}
+
+proof fn last_step_is_the_tail(all: [Heard], step: Int, start: Int) {
+  require 0 <= start <= all.size
+    and every at, heard in all { (heard.step == step) == (at >= start) }
+
+  claim all.filter(heard => heard.step == step) == all[start..]
+
+  if all.size > 0 {
+    last_step_is_the_tail(all[..all.size - 1], step, min(start, all.size - 1))
+  }
 }
 
 fn written_chord(chart: Chart, place: Place) -> read Chord? {
