@@ -3,7 +3,8 @@
 // It reads a bar at a time, as a player does, and shares no code with road_map.stet, which takes a
 // repeat apart first. Keep the two separate, so that one slip can't change both.
 import ./chart { Bar, Chart, Pass, Slot }
-import ./progression { Sound }
+import ./chord { Detail }
+import ./progression { Sound, in_detail, start_of_change, without_holds }
 
 // The bars that are played from `at` on. The player is on this `pass` through a repeat that begins
 // at `top`, and `bracket` has the numbers of the last ending that began on the way, if any.
@@ -88,3 +89,14 @@ pub spec fn heard_in(bars: [Bar], order: [Int]) -> [Heard] {
 }
 
 pub spec fn performance_of(chart: Chart) -> [Heard] { heard_in(chart.bars, bars_played(chart)) }
+
+pub spec fn sounds_of(chart: Chart, detail: Detail) -> [Sound] {
+  in_detail(performance_of(chart).map(heard => heard.sound), detail)
+}
+
+// All that's heard from the start of one change until the start of a later one, or the tune's end.
+pub spec fn heard_during(chart: Chart, detail: Detail, first: Size, end: Size) -> [Heard] {
+  from = start_of_change(sounds_of(chart, detail), first)
+  until = start_of_change(sounds_of(chart, detail), end)
+  performance_of(chart)[from..max(from, until)]
+}

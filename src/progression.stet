@@ -24,6 +24,14 @@ pub spec fn without_holds(sounds: [Sound]) -> [Sound] {
   without_holds(before) + if before.last() == some(last) { [] } else { [last] }
 }
 
+// Where a change begins, which is after the longest opening that has only the changes before it.
+pub spec fn start_of_change(sounds: [Sound], change: Size) -> Int {
+  claim 0 <= result <= sounds.size
+
+  if without_holds(sounds).size <= change { return sounds.size }
+  start_of_change(sounds[..sounds.size - 1], change)
+}
+
 // Whether `line` has the chords of `pattern` from `at` on, if they're moved up by `semitones`.
 pub spec fn has_in_key(line: [Sound], at: Int, pattern: [Sound], semitones: Pitch) -> Bool {
   0 <= at and at + pattern.size <= line.size and every i in 0..pattern.size {
@@ -55,15 +63,24 @@ pub spec fn marks_runs(starts: [Size], changes: [Sound], sounds: [Sound]) -> Boo
     }
 }
 
+// Whether this has the changes of `sounds`, and where each of them begins.
+pub spec fn Progression.is_of(self, sounds: [Sound]) -> Bool {
+  @changes == without_holds(sounds)
+    and @starts.size == @changes.size
+    and every change, start in @starts { start == start_of_change(sounds, change) }
+}
+
 // Chords are simplified first, so C6 followed by Cmaj7 is one simple chord that's held.
 pub fn Progression.new(sounds: [Sound], detail: Detail) -> Progression {
   claim result.changes == without_holds(in_detail(sounds, detail))
+  claim result.is_of(in_detail(sounds, detail))
   claim marks_runs(result.starts, result.changes, in_detail(sounds, detail))
 
   heard = sounds.map(sound => sound.map(harmony => harmony.in_detail(detail)))
   var changes = List<Sound>(), starts = List<Size>()
   for at, sound in heard {
     invariant changes == without_holds(heard[..at])
+    invariant every change, start in starts { start == start_of_change(heard[..at], change) }
     invariant marks_runs(starts, changes, heard[..at])
 
     if at == 0 or heard[at - 1] != sound {

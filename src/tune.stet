@@ -1,8 +1,10 @@
 // A chart as the band plays it, from the first bar to the last.
 import ./chart { Chart, Mistake }
 import ./chord { Chord, Detail }
-import ./performance { Heard, after_slots, heard_in }
-import ./progression { Progression, Sound }
+import ./performance {
+  Heard, after_slots, bars_played, heard_during, heard_in, performance_of, sounds_of,
+}
+import ./progression { Progression, Sound, has_in_any_key, without_holds }
 import ./road_map
 
 // A slot of a bar in the chart.
@@ -24,16 +26,25 @@ pub type Tune {
   exact: Progression,
   simple: Progression,
 }
+  claim @steps.map(step => step.bar) == bars_played(@chart)
+  claim as_heard(@chart, @steps, @beats) == performance_of(@chart)
+  claim @exact.is_of(sounds_of(@chart, :exact)) and @simple.is_of(sounds_of(@chart, :simple))
 
 pub fn Tune.new(take chart: Chart) -> Tune {
+  claim if succeeds { result.chart == old chart }
+
   var steps = List<Step>(), times = List.filled(chart.bars.size, 0)
-  for bar in road_map.play_order(chart) {
+  order = road_map.play_order(chart)
+  for index, bar in order {
+    invariant steps.map(step => step.bar) == order[..index]
+
     times[bar] += 1
     steps.push(Step { bar, time: times[bar] })
   }
 
   beats = play_beats(chart, steps)
   sounds = beats.map(beat => written_chord(chart, beat.source)?.harmony())
+  prove sounds == performance_of(chart).map(heard => heard.sound)
   exact = Progression.new(sounds, :exact)
   simple = Progression.new(sounds, :simple)
   Tune { chart, steps, beats, exact, simple }
@@ -126,6 +137,9 @@ fn written_chord(chart: Chart, place: Place) -> read Chord? {
 pub fn Tune.chord_on(self, beat: Beat) -> read Chord? { written_chord(@chart, beat.source) }
 
 pub fn Tune.changes(self, detail: Detail) -> [Sound] {
+  // These are the chords of the bars as they're played, with each held chord once.
+  claim result == without_holds(sounds_of(@chart, detail))
+
   match detail {
     :exact => @exact.changes
     :simple => @simple.changes
@@ -134,6 +148,10 @@ pub fn Tune.changes(self, detail: Detail) -> [Sound] {
 
 // Returns the beats that a stretch lasts for, including all those that its last chord is held for.
 pub fn Tune.beats_of(self, stretch: Stretch, detail: Detail) -> [Beat] {
+  require stretch.end <= @changes(detail).size
+
+  claim as_heard(@chart, @steps, result) == heard_during(@chart, detail, stretch.first, stretch.end)
+
   starts: [Size] = match detail {
     :exact => @exact.starts
     :simple => @simple.starts
@@ -144,11 +162,24 @@ pub fn Tune.beats_of(self, stretch: Stretch, detail: Detail) -> [Beat] {
 
 // Returns the slots of the chart that a stretch is played from, in that order.
 pub fn Tune.places_of(self, stretch: Stretch, detail: Detail) -> List<Place> {
+  claim result.map(place => (place.bar, place.slot))
+    == heard_during(@chart, detail, stretch.first, stretch.end)
+      .map(heard => (heard.bar, heard.slot))
+
   @beats_of(stretch, detail).map(beat => Place { bar: @steps[beat.step].bar, slot: beat.slot })
 }
 
 // Returns each stretch that has these changes in some key, in the order that they're played.
 pub fn Tune.find(self, pattern: [Sound], detail: Detail) -> List<Stretch> {
+  spec played = without_holds(sounds_of(@chart, detail))
+  claim every stretch: Stretch {
+    result.has(stretch)
+      == (stretch.end == stretch.first + pattern.size
+        and has_in_any_key(played, stretch.first, pattern))
+  }
+
+  claim every i in 1..result.size { result[i - 1].first < result[i].first }
+
   progression.find(@changes(detail), pattern)
     .map(first => Stretch { first, end: first + pattern.size })
 }
