@@ -104,6 +104,9 @@ pub fn shared_count(line: [Sound], at: Size, pattern: [Sound]) -> Size {
   claim result <= pattern.size
   claim result == 0 or has_in_any_key(line, at, pattern[..result])
   claim result == pattern.size or not has_in_any_key(line, at, pattern[..result + 1])
+  claim every count in 1..=pattern.size {
+    has_in_any_key(line, at, pattern[..count]) == (count <= result)
+  }
 
   semitones = interval(line, at, pattern) else return 0
   var count: Size = 0
