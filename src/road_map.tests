@@ -1,3 +1,6 @@
+import random
+import ./arranger { arrange }
+
 // Returns the numbers of the bars that are played.
 fn played(bars: Str) -> Text {
   order = play_order(chart.parse(chart.split("Title: Test\n" + bars)[0]))
@@ -86,6 +89,18 @@ test "any mix of strains, repeats and endings is played as it was built" (strain
   }
 
   expect played(copyist.text) == expected.map(number => "{number}").join(" ")
+}
+
+test "any mix of forms, repeats and shared endings is played as it was built" (seed: u64) {
+  var rng = random.new(seed)
+  arrangement = arrange(edit rng)
+  expect played(arrangement.text) == arrangement.order.map(bar => "{bar + 1}").join(" ")
+}
+
+test "a repeat can be played 99 times, with or without endings" {
+  numbers = List.filled_by(98, index => "{index + 1}").join(",")
+  expect played("|: C :| x99") == "1 ".repeat(98) + "1"
+  expect played("|: C |{numbers}. C :|99. C |") == "1 2 ".repeat(98) + "1 3"
 }
 
 test "whatever the signs, a chart is refused or has every bar played" (choices: List<u8>) {

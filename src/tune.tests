@@ -1,4 +1,7 @@
+import random
+import ./arranger { arrange }
 import ./fixtures { pattern_of, tune_of }
+import ./model
 
 // Returns the numbers of the bars that each match is played over.
 fn matched_bars(bars: Str, query: Str, detail: Detail = :exact) -> List<List<Int>> {
@@ -119,5 +122,23 @@ test "a query in any key and spelling finds what a plain model does" (
 
     // Asking for simpler chords never loses a tune.
     expect matched_bars(text, typed).is_empty() or not matched_bars(text, typed, :simple).is_empty()
+  }
+}
+
+test "with any signs, holds, breaks and bass notes, matches are where a plain model has them" (
+  seed: u64,
+  detail: Detail,
+) {
+  var rng = random.new(seed)
+  arrangement = arrange(edit rng)
+  tune = tune_of(arrangement.text)
+  for _ in 0..4 {
+    query = model.draw_query(arrangement, edit rng)
+    found = tune.find(pattern_of(model.typed(query, edit rng), detail), detail)
+    expected = model.matches(arrangement, query, detail)
+    expect found.map(stretch => tune.places_of(stretch, detail))
+      == expected.map(played => played.map(one => Place { bar: one.bar, slot: one.slot }))
+    expect found.map(stretch => Int(tune.beats_of(stretch, detail)[0].step))
+      == expected.map(played => played[0].step)
   }
 }
