@@ -1,4 +1,7 @@
+import random
+import ./arranger { Arrangement, arrange }
 import ./fixtures { pattern_of, tune_of }
+import ./model { Run, has_at, runs_of }
 
 // Describes the links from the first tune's first match.
 fn links(query: Str, charts: [Str], detail: Detail = :exact) -> List<Text> {
@@ -39,4 +42,42 @@ test "nothing follows the end of a tune, or a break" {
 test "links simplify chords when the search does" {
   expect links("Dm7 G7", [source, "C6 A13"]).is_empty()
   expect links("Dm7 G7", [source, "C6 A13"], :simple) == ["tune 1: 2 from 0, up 0"]
+}
+
+// Tries every place, key and length, and takes the first of the best.
+fn model_link(tune: Size, runs: [Run], from: [Run], matched: Stretch) -> Link? {
+  chords = from.map(run => run.chord)
+  var found = List<Link>()
+  for first in 0..runs.size {
+    for semitones in 0..12 {
+      lead_in = chords[matched.first..matched.end]
+      has_lead_in = has_at(runs, first - lead_in.size, lead_in, semitones)
+      for count in 1..=chords.size - matched.end {
+        if not has_at(runs, first, chords[matched.end..][..count], semitones) { break }
+        if count >= 2 or has_lead_in {
+          found.push(Link { tune, sharing: Sharing { first, count, has_lead_in }, semitones })
+        }
+      }
+    }
+  }
+
+  found.sorted_by(link => rank(link)).first()
+}
+
+fn rank(link: Link) -> Int {
+  -2 * link.sharing.count - if link.sharing.has_lead_in { 1 } else { 0 }
+}
+
+test "the links between generated charts are those of a plain model" (seed: u64, detail: Detail) {
+  var rng = random.new(seed), arrangements = List<Arrangement>()
+  for _ in 0..4 { arrangements.push(arrange(edit rng)) }
+  runs = arrangements.map(arrangement => runs_of(arrangement, detail))
+  from = rng.below(4)
+  first = rng.below(runs[from].size)
+  matched = Stretch { first, end: min(first + 1 + rng.below(2), runs[from].size) }
+  expected = [0, 1, 2, 3]
+    .filter(tune => tune != from)
+    .filter_map(tune => model_link(tune, runs[tune], runs[from], matched))
+  tunes = arrangements.map(arrangement => tune_of(arrangement.text))
+  expect find(tunes, from, matched, detail) == expected.sorted_by(link => rank(link))
 }

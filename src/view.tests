@@ -1,6 +1,9 @@
 // A Session runs the view with no terminal.
+import random
 import extra/tui { Frame }
+import ./arranger { arrange }
 import ./library { ChartFile }
+import ./model
 
 const down = "\x1b[B"
 const right = "\x1b[C"
@@ -118,6 +121,26 @@ test "Left and Right go around the matches, and Escape goes back to the list as 
   expect desk.titles(escape) == "Alpha Beta" and desk.app.selected == 1
 }
 
+test "each match in a generated chart is highlighted where a plain model has it" (
+  seed: u64,
+  simplifies: Bool,
+) {
+  var rng = random.new(seed)
+  arrangement = arrange(edit rng)
+  query = model.draw_query(arrangement, edit rng)
+  matches = model.matches(arrangement, query, if simplifies { :simple } else { :exact })
+  var desk = Desk.new("Title: Alpha\n{arrangement.text}", (120, 40))
+  keys = model.typed(query, edit rng) + if simplifies { "\t" } else { "" }
+  expect desk.titles(keys) == if matches.is_empty() { "" } else { "Alpha" }
+  for index, played in matches.first_items(3) {
+    var slots = played.map(one => (one.bar, one.slot)).sorted()
+    slots.dedup()
+    expect desk.highlighted(if index == 0 { "\r" } else { right })
+      == slots.map(((bar, slot)) => arrangement.words[bar][slot]).join(" ")
+    expect desk.press("")[1].starts_with("Match {index + 1} of {matches.size}, ")
+  }
+}
+
 test "a long chart opens at the match, and can be scrolled" {
   filler = "| C ".repeat(200)
   var desk = Desk.new("Title: Long\n{filler}| Fm7 | Bb7 {filler}|")
@@ -154,6 +177,13 @@ test "a match lists the tunes that share what follows, and underlines it in the 
     .flat_map(row => row.filter(run => run.style.underline and run.style.color == :cyan))
   expect underlined.map(run => run.text).join("").words().list() == ["Em7", "A7"]
   expect desk.press(right).any(line => line.contains("The tune ends here."))
+}
+
+test "a link says how far the other tune is from this one, by the shorter way" {
+  (chords, distance) =
+    each(("C7 F", "same"), ("D7 G", "up 2"), ("F#7 B", "up 6"), ("G7 C", "down 5"))
+  var desk = Desk.new("Title: Alpha\n| Gm7 | C7 F |\nTitle: Beta\n| {chords} |")
+  expect desk.press("Dm7\r").any(line => line.contains("Beta 2 chords 1 {distance}"))
 }
 
 test "a link opens its tune at the shared bars, and Escape retraces the way" {
