@@ -96,7 +96,6 @@ fn best_sharing(line: [Sound], source: [Sound], matched: Stretch) -> Sharing? {
       }
     }
 
-    proof a_lead_in_shares_one(line, first, source, matched)
     count = shared_count(line, first, following)
     if count == 0 { continue }
     lead_in_first = first - (matched.end - matched.first)
@@ -176,13 +175,4 @@ pub fn find(tunes: [Tune], from: Size, matched: Stretch, detail: Detail) -> List
 
   links.sort_by(link => (-link.sharing.count, not link.sharing.has_lead_in))
   links
-}
-
-proof fn a_lead_in_shares_one(line: [Sound], at: Size, source: [Sound], matched: Stretch) {
-  claim if leads_in(line, at, source, matched) { shares(line, at, source, matched, 1) }
-
-  size = matched.end - matched.first
-  if matched.end < source.size {
-    prove source[matched.first..matched.end + 1][size] == source[matched.end..][..1][0]
-  }
 }

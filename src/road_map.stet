@@ -123,8 +123,8 @@ fn Passage.play(self, edit order: List<Size>) {
   }
 
   for index, ending in @endings {
+    // Each pass adds the body, and then its own ending.
     invariant order == old order + passes(@body, @endings, index)
-    invariant every bar in @body.first..@body.end { index == 0 or order.has(bar) }
     invariant every done in @endings[..index] {
       every bar in done.first..done.end { order.has(bar) }
     }
@@ -170,8 +170,6 @@ fn read_repeat(bars: [Bar], first: Size) -> Passage {
   }
 
   for at in first..bars.size {
-    invariant at == first or is_straight(bars, first, at)
-
     bar = bars[at]
     if at > first and bar.opens_repeat { break }
     if not bar.ending.is_empty() {
@@ -209,7 +207,6 @@ fn read_endings(bars: [Bar], first: Size) -> List<Span> {
 
     invariant first <= at < bars.size and not bars[at].ending.is_empty()
     invariant every later in first + 1..=at { not bars[later].opens_repeat }
-    invariant has_endings_up_to(bars, first, at, by_pass)
     invariant every pass, span in by_pass {
       pass <= last_pass and first <= span.first and span.end <= at and is_ending(bars, span, pass)
     }

@@ -35,9 +35,7 @@ pub fn Tune.new(take chart: Chart) -> Tune {
 
   var steps = List<Step>(), times = List.filled(chart.bars.size, 0)
   order = road_map.play_order(chart)
-  for index, bar in order {
-    invariant steps.map(step => step.bar) == order[..index]
-
+  for bar in order {
     times[bar] += 1
     steps.push(Step { bar, time: times[bar] })
   }

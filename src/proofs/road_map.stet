@@ -57,6 +57,7 @@ proof fn reads_straight(bars: [Bar], at: Int, end: Int, top: Int, pass: Pass, br
   if at < end { reads_straight(bars, at + 1, end, top, pass, bracket) }
 }
 
+// Past a repeat, it no longer matters which pass the player was on.
 proof fn leaves_the_repeat(bars: [Bar], at: Int, top: Int, pass: Pass, bracket: [Pass]) {
   require 0 <= top < at and is_fresh_start(bars, at)
   require bracket.is_empty() or bracket.has(pass)
@@ -79,6 +80,7 @@ proof fn reads_single_bar(bars: [Bar], body: Span, endings: [Span]) {
   if is_fresh_start(bars, body.end) { leaves_the_repeat(bars, body.end, body.first, 1, []) }
 }
 
+// After `count` passes of a repeat with no endings, the player is back at its top, or else past it.
 proof fn reads_plain_passes(bars: [Bar], body: Span, endings: [Span], count: Pass) {
   require body.end <= bars.size and is_straight(bars, body.first, body.end - 1)
 
@@ -180,11 +182,6 @@ proof fn reads_ending(bars: [Bar], span: Span, top: Int, pass: Pass) {
       }
 
   if span.first + 1 < span.end {
-    prove bars[span.first + 1].ending.is_empty()
-    prove every at in span.first..span.end - 1 {
-      bars[at + 1].ending.is_empty() and not bars[at].closes_repeat
-    }
-
     reads_straight(bars, span.first + 1, span.end - 1, top, pass, bars[span.first].ending)
   }
 }
@@ -201,6 +198,7 @@ proof fn sees_endings_up_to(bars: [Bar], at: Int, end: Int, pass: Pass) {
   }
 }
 
+// After `count` passes of a repeat with endings, the player is back at its top, or else past it.
 proof fn reads_passes_with_endings(bars: [Bar], body: Span, endings: [Span], count: Pass) {
   require is_straight(bars, body.first, body.end) and are_endings(bars, body.end, endings)
   require not bars[body.end].ending.is_empty()
@@ -226,7 +224,8 @@ proof fn reads_passes_with_endings(bars: [Bar], body: Span, endings: [Span], cou
   skips_other_endings(bars, body.end, own.first, top, count, [])
   reads_ending(bars, own, top, count)
   if count < 99 { sees_endings_up_to(bars, top, end, count + 1) }
-  prove if count < endings.size { bars[endings[count].first].ending.has(count + 1) }
+
+  // The player goes back after every pass but the last.
   prove (count < 99 and has_ending(bars, top, count + 1)) == (count < endings.size)
   leaves_the_repeat(bars, end, top, count, bars[own.first].ending)
 }
