@@ -78,12 +78,13 @@ const direction_words = ["d.c.", "d.s.", "al", "to", "coda", "fine", "segno"]
 
 // Whether a line belongs to the chart above it, which has some bars and these headings.
 fn continues_chart(text: Str, headings: Set<Text>) -> Bool {
-  (name, value) = heading(text) else return is_music(text)
-    or text.words()
-      .all(word => parse_slot(word) is not none or direction_words.has(word.lower_ascii()))
-
+  (name, value) = heading(text) else return is_music(text) or is_chords_or_direction(text)
   if name is "composer" | "key" | "form" { return not headings.has(name) }
   direction_headings.has(name) or value.starts_with("|")
+}
+
+fn is_chords_or_direction(text: Str) -> Bool {
+  text.words().all(word => parse_slot(word) is not none or direction_words.has(word.lower_ascii()))
 }
 
 fn is_music(text: Str) -> Bool { text.has('|') or text.starts_with("[") }

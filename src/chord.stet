@@ -13,10 +13,14 @@ pub type Detail = exact | simple
 pub data Chord { root: Note, suffix: Text, tones: Tones, bass: Note? = none }
 
 pub fn Harmony.up(self, semitones: Pitch) -> Harmony {
+  claim result.root == (@root + semitones) % 12 and result.tones == @tones and result.bass == @bass
+
   Harmony { ..self, root: pitch_of(@root + semitones) }
 }
 
 pub fn Harmony.in_detail(self, detail: Detail) -> Harmony {
+  claim if detail is :exact { result == self } else { result.root == @root and result.bass == 0 }
+
   match detail {
     :exact => self
     :simple => Harmony { root: @root, tones: quality.simplified(@tones) }
@@ -24,6 +28,10 @@ pub fn Harmony.in_detail(self, detail: Detail) -> Harmony {
 }
 
 pub fn Chord.harmony(self) -> Harmony {
+  // Only the spelling is lost.
+  claim result.root == @root.pitch() and result.tones == @tones
+  claim (result.root + result.bass) % 12 == (@bass else @root).pitch()
+
   lowest = @bass else @root
   Harmony { root: @root.pitch(), tones: @tones, bass: pitch_of(lowest.pitch() - @root.pitch()) }
 }

@@ -1,10 +1,12 @@
 // Narrows the library to the tunes that have some chords.
 import ./chord { Chord, Detail }
 import ./note { Pitch }
-import ./progression { Progression, Sound, has_in_any_key }
+import ./progression { Progression, Sound, has_in_any_key, in_detail, without_holds }
 import ./tune { Tune }
 
 pub fn pattern_of(chords: [Chord], detail: Detail) -> List<Sound> {
+  claim result == without_holds(in_detail(chords.map(chord => some(chord.harmony())), detail))
+
   Progression.new(sounds_of(chords), detail).changes
 }
 
