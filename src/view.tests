@@ -112,6 +112,11 @@ test "a match into the second ending leaves the first unmarked" {
   expect desk.highlighted("Am7 D7 Db7\r") == "Cm7 F7 E7"
 }
 
+test "a simplified match is highlighted past chords that became one" {
+  var desk = Desk.new("Title: Alpha\n| C6 | Cmaj7 | Dm9 | G7sus G13 | C |")
+  expect desk.highlighted("Dm G7\t\r") == "Dm9 G7sus G13"
+}
+
 test "Left and Right go around the matches, and Escape goes back to the list as it was" {
   var desk = Desk.new()
   expect desk.highlighted("Dm7 G7 Cmaj7{down}\r") == "Am7 D7 Gmaj7"
