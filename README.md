@@ -66,17 +66,29 @@ Charts are UTF-8 text, in concert pitch. A file may hold many, and each begins w
 | Cmaj7#5 | Caug |
 
 ## What's proved, and what's tested
-Once the chords have been read and put in playing order, these are proved:
+These are proved, for a query and charts that have been read and accepted:
+- Bars are played in the order that their repeats, endings and form call for, and every written bar
+  is played. A tune is searched as the chords of those bars, with `/` and `%` filled in. The rules
+  that this is proved against are in src/performance.stet, which reads a chart as a player does.
 - A search finds every place where a tune has the chords in some key, and no other place. It lists
   just the tunes that have such a place.
+- The bars and chords that are picked out for a match are just those played during it, from where
+  its first chord begins to where its last one ends.
 - Moving the query to another key, or respelling its roots and bass notes, finds the same places,
   with exact or simplified chords.
 - A held chord counts once, in a tune and in a query.
-- The chord that's worked out for an instrument sounds as the chord in the chart.
-- The place chosen for a link has the next chords, and no place in that tune has more of them. A
-  tune that has two or more of them always has such a place.
+- The chord that's worked out for an instrument sounds as the chord in the chart. Once transposed,
+  it has no E#, B#, Cb, Fb or double accidental. If the chart has a `Key`, no other spelling of a
+  transposed part's key has fewer sharps or flats.
+- Another tune is linked, once, just when it has the next two chords, or the matched chords and the
+  next one. The link's place has the most of the next chords, and in a tie, one with `+ match` wins.
+  Its count, its `+ match`, its semitones and the order of the links are right.
 
-These are only tested: reading symbols and charts, the pitch of each note name and instrument, the
-families above, the order of play through repeats, endings and forms, turning a match back into
-bars, the order of the links, loading files, and all that's on the screen. Playing order and matching
-are compared with plain models on generated charts, and the built program is run on 5,000 tunes.
+The proofs take as given the pitch and name of each note and instrument, the signature of each key,
+and the families above. They don't rule out a panic, or that a sound chart is refused.
+
+Those are only tested, and so are these: reading symbols and charts, refusing a faulty chart and
+keeping its neighbors, loading files, a part's key if the chart gives none, writing out bar numbers
+and chord names, following a link, and all that's on the screen. Playing order, matches, bar numbers,
+links and the screen's highlights are compared with plain models, on generated charts that have
+forms, repeats, shared endings, `/`, `%`, N.C. and bass notes. The built program is run on 5,000 tunes.
