@@ -54,3 +54,7 @@ test "an instrument is named for the note that it reads as C" {
 }
 
 expect Set.of(Instrument.all.map(instrument => instrument.sounds)).size == 12
+
+test "an altered tone doesn't become part of a transposed root" {
+  expect written("Bb#5 Eb#11/G", :b_flat) == "C(#5) F(#11)/A"
+}
