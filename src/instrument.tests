@@ -58,3 +58,15 @@ expect Set.of(Instrument.all.map(instrument => instrument.sounds)).size == 12
 test "an altered tone doesn't become part of a transposed root" {
   expect written("Bb#5 Eb#11/G", :b_flat) == "C(#5) F(#11)/A"
 }
+
+test "a player who reads the name of any transposed chord sounds the chord in the chart" {
+  pieces = ["", "m", "7", "6/9", "+", "sus", "b5", "♭9", "#11", "♯5", "(b13)", "/E", "/Bb"]
+  part = Part.new(tune_of("| C |").chart, each(Instrument.all))
+  for fifths in -15..=19 {
+    for suffix in pieces.flat_map(first => pieces.map(second => first + second)) {
+      concert = chord.parse(Note { fifths }.name() + suffix) else continue
+      as_read = chord.parse(part.name_of(concert)) else panic("the name isn't a chord")
+      expect as_read.harmony().up(part.instrument.sounds) == concert.harmony()
+    }
+  }
+}
