@@ -37,7 +37,9 @@ pub fn Chord.harmony(self) -> Harmony {
 }
 
 pub fn Chord.name(self) -> Text {
-  @root.name() + @suffix + if @bass is some(bass) { "/{bass.name()}" } else { "" }
+  // Bb#5 a tone higher isn't C#5, which is a chord on C sharp.
+  suffix = if note.starts_with_accidental(@suffix) { "({@suffix})" } else { @suffix }
+  @root.name() + suffix + if @bass is some(bass) { "/{bass.name()}" } else { "" }
 }
 
 pub fn parse(symbol: Str) -> Chord? {

@@ -33,6 +33,10 @@ pub fn Note.name(self) -> Text {
   letters[letter..letter + 1] + if sharps < 0 { "b".repeat(-sharps) } else { "#".repeat(sharps) }
 }
 
+pub fn starts_with_accidental(text: Str) -> Bool {
+  accidentals.any(((sign, _)) => text.starts_with(sign))
+}
+
 // Reads the note at the start of `text`, and returns it with the text that follows.
 pub fn read_start(text: Str) -> (Note, Str)? {
   natural = (try letters.find(try text.get(0))) - 1
