@@ -68,3 +68,9 @@ test "a mistake is explained" {
 
   panic("{bars} was accepted")
 }
+
+test "a count at the start of a repeat isn't given to the repeat before" {
+  expect read(
+    "|: C | F :|\n" + each("|: x4 Dm7 | G7 :|", "[Solos] x4 |: Dm7 | G7 :|")
+  ) fails Mistake { line: 3, message: "x4 has to follow a :|" }
+}
