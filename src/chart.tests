@@ -74,3 +74,10 @@ test "a count at the start of a repeat isn't given to the repeat before" {
     "|: C | F :|\n" + each("|: x4 Dm7 | G7 :|", "[Solos] x4 |: Dm7 | G7 :|")
   ) fails Mistake { line: 3, message: "x4 has to follow a :|" }
 }
+
+test "a repeat takes a count just when that's right after its closing bar line" {
+  signs = ["", "|", ":", "|:", "\n", "\n|", "\n[B]", "2.", " D |"]
+  between = each(signs) + each(signs) + each(signs)
+  times = read("|: C :|{between} x4 E |").bars[0].times catch _ { none }
+  expect (times == 4) == between.trim_chars("|").is_empty()
+}
