@@ -31,6 +31,7 @@
 - `/` and `%` refer to what was just played, so in a second ending they skip the first.
 - A `:|` with no `|:` goes back to the top only if it's the first repeat and in the first section.
   Any other is a mistake, as are nested repeats, a missing ending and an unknown heading.
+- A count such as `x3` goes right after its `:|`, on the same line.
 - With a `Form`, every section has to be named in it, and a repeat can't leave its section.
 - A repeat is played at most 99 times, so that a slip in a count can't use up the memory.
 - A query may be in lower case, but a chart may not. A last word that isn't yet a chord is ignored,

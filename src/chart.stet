@@ -175,21 +175,24 @@ fn Reader.read_bars(edit self, text: Str) {
       fail @mistake("a bar is empty: write / to hold the chord, or N.C.")
     }
 
-    @read_cell(cell, follows_bar_line: index > 0)
+    if cell.is_empty() { continue }
+    follows_repeat = cells[..index].last_where(before => not before.is_empty()) is some(before)
+      and before.ends_with(":")
+    @read_cell(cell, follows_bar_line: index > 0, follows_repeat: follows_repeat)
   }
 }
 
 // Reads what's between two bar lines, including the dots of their repeat signs.
-fn Reader.read_cell(edit self, cell: Str, follows_bar_line: Bool) {
+fn Reader.read_cell(edit self, cell: Str, follows_bar_line: Bool, follows_repeat: Bool) {
   var inside = cell, bar = Bar { slots: [], line: @line }
   if follows_bar_line and inside.strip_prefix(":") is some(rest) {
     @opening = @line
     inside = rest
   }
 
-  for word in inside.trim_suffix(":").words() {
+  for index, word in inside.trim_suffix(":").words().list() {
     if bar.slots.is_empty() and word.starts_with("x") {
-      @read_times(word)
+      @read_times(word, is_at_closing: follows_repeat and index == 0 and @opening is none)
     } else if bar.slots.is_empty() and bar.ending.is_empty() and word.bytes[0].is_digit() {
       bar.ending = @read_ending(word)
     } else {
@@ -224,12 +227,10 @@ fn Reader.close_repeat(edit self) {
   bar.closes_repeat = true
 }
 
-fn Reader.read_times(edit self, word: Str) {
+// Anywhere but right after a :|, a count may be meant for the next repeat.
+fn Reader.read_times(edit self, word: Str, is_at_closing: Bool) {
   times = parse_pass(word[1..]) else fail @mistake("a count runs from x1 to x99, unlike {word}")
-  if not (@chart.bars.last() is some(bar) and bar.closes_repeat and bar.times is none) {
-    fail @mistake("{word} has to follow a :|")
-  }
-
+  if not is_at_closing { fail @mistake("{word} has to follow a :|") }
   @chart.bars[@chart.bars.size - 1].times = times
 }
 
