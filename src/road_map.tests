@@ -109,3 +109,7 @@ test "whatever the signs, a chart is refused or has every bar played" (choices: 
   order = played(text) catch _ { return }
   for number in 1..=choices.size { expect order.words().has("{number}") }
 }
+
+test "an ending for two passes isn't played straight into the bar that follows it" {
+  expect refusal("|: C |1,2. D :| E |") == "line 2: ending 3 is missing"
+}
