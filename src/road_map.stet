@@ -199,6 +199,11 @@ fn read_endings(bars: [Bar], first: Size) -> List<Span> {
     }
   }
 
+  // An ending is there to be skipped, so no repeat is played with the same one every time.
+  claim if succeeds {
+    any span in result { span != result[0] }
+  }
+
   var by_pass = Map<Pass, Span>(), last_pass: Pass = 2, at = first
   loop {
     invariant every bar in first..at {
