@@ -82,10 +82,14 @@ fn Arranger.write_strain(edit self) -> List<Int> {
   endings.flat_map(ending => body + ending)
 }
 
-// Shares the passes among up to three endings, and returns the bars that end each pass.
+// Shares the passes among two or three endings, and returns the bars that end each pass.
 fn Arranger.write_endings(edit self, passes: Int) -> List<List<Int>> {
   var groups = List.filled(3, List<Int>()), endings = List.filled(passes, List<Int>())
-  for pass in 1..passes { groups[@rng.below(3)].push(pass) }
+  apart_from_last = 1 + @rng.below(passes - 1)
+  for pass in 1..passes {
+    groups[@rng.below(if pass == apart_from_last { 2 } else { 3 })].push(pass)
+  }
+
   groups[2].push(passes)
   for group in groups.filter(group => not group.is_empty()) {
     numbers = group.map(pass => "{pass}").join(",")

@@ -255,6 +255,10 @@ fn read_endings(bars: [Bar], first: Size) -> List<Span> {
   }
 
   check_endings(bars, endings, at)
+  if endings.all(ending => ending == endings[0]) {
+    fail mistake(bars[first], "ending {last_pass + 1} is missing")
+  }
+
   endings
 }
 
