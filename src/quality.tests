@@ -57,3 +57,7 @@ test "an ornamented chord simplifies to its family" {
 }
 
 test "no text makes the reader panic" (written: Text) { _ = parse(written) }
+
+test "a diminished ninth isn't half-diminished" {
+  expect all_are("dim9 o9 °9 dim7(9)", [0, 2, 3, 6, 9])
+}
