@@ -61,3 +61,15 @@ test "no text makes the reader panic" (written: Text) { _ = parse(written) }
 test "a diminished ninth isn't half-diminished" {
   expect all_are("dim9 o9 °9 dim7(9)", [0, 2, 3, 6, 9])
 }
+
+test "any triad's ninth, eleventh or thirteenth has all of its seventh chord, and is of its family" {
+  triad = each(triads.flat_map(sign => sign.spellings.words().list()) + ["", "maj", "mM", "dimM"])
+
+  // Such a triad has its height already.
+  if triad.ends_with("7") { return }
+  plain = parse(triad + "7") else panic("{triad}7 wasn't read")
+  for height in ["9", "11", "13"] {
+    tones = parse(triad + height) else panic("{triad}{height} wasn't read")
+    expect (tones & plain) == plain and simplified(tones) == simplified(plain)
+  }
+}
