@@ -30,7 +30,6 @@ data Sign { spellings: Text, adds: Tones, removes: Tones = 0 }
 const triads: List<Sign> = [
   Sign { spellings: "m mi min Mi Min MI MIN -", adds: minor, removes: major },
   Sign { spellings: "dim o ° º", adds: diminished, removes: major },
-  Sign { spellings: "dim7 o7 °7 º7", adds: diminished | sixth, removes: major },
   Sign { spellings: "ø Ø", adds: diminished | seventh, removes: major },
   Sign { spellings: "aug + +5", adds: augmented, removes: major },
   Sign { spellings: "5", adds: 0, removes: thirds },
@@ -109,8 +108,18 @@ fn Reader.read_major(edit self) -> Bool {
   is_triangle = @skip(triangles)
   if not is_triangle and not (@is_at_major_word() and @skip(major_words)) { return false }
   if not @read_sign(heights) and is_triangle { @tones |= seventh }
-  if has(@tones, seventh) { @tones = (@tones & ~seventh) | major_seventh }
+  @replace_tone(seventh, major_seventh)
   true
+}
+
+// Over a diminished triad, the seventh is diminished too.
+fn Reader.read_height(edit self) {
+  is_diminished = @tones == diminished
+  if @read_sign(heights) and is_diminished { @replace_tone(seventh, sixth) }
+}
+
+fn Reader.replace_tone(edit self, tone: Tones, other: Tones) {
+  if has(@tones, tone) { @tones = (@tones & ~tone) | other }
 }
 
 fn has(tones: Tones, tone: Tones) -> Bool { (tones & tone) != 0 }
@@ -120,7 +129,7 @@ pub fn parse(written: Str) -> Tones? {
   text = written.replace("♭", "b").replace("♯", "#")
   var reader = Reader { rest: text }
   if not reader.is_at_major_word() { _ = reader.read_sign(triads) }
-  if not reader.read_major() { _ = reader.read_sign(heights) }
+  if not reader.read_major() { reader.read_height() }
   while reader.skip("( ) ,") or reader.read_major() or reader.read_sign(ornaments) {}
   if reader.rest.is_empty() { reader.tones } else { none }
 }

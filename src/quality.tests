@@ -65,8 +65,6 @@ test "a diminished ninth isn't half-diminished" {
 test "any triad's ninth, eleventh or thirteenth has all of its seventh chord, and is of its family" {
   triad = each(triads.flat_map(sign => sign.spellings.words().list()) + ["", "maj", "mM", "dimM"])
 
-  // Such a triad has its height already.
-  if triad.ends_with("7") { return }
   plain = parse(triad + "7") else panic("{triad}7 wasn't read")
   for height in ["9", "11", "13"] {
     tones = parse(triad + height) else panic("{triad}{height} wasn't read")
