@@ -71,3 +71,9 @@ test "any triad's ninth, eleventh or thirteenth has all of its seventh chord, an
     expect (tones & plain) == plain and simplified(tones) == simplified(plain)
   }
 }
+
+test "a sharp ninth isn't a minor third, even in a chord with no third" {
+  tones = parse(each("7sus4#9", "7#9sus4", "7(no3,#9)", "7susalt")) else panic("it wasn't read")
+  expect simplified(tones) == parse("7")
+  expect not ["7sus4", "m7", "m7(11)"].any(other => parse(other) == tones)
+}
