@@ -77,3 +77,15 @@ test "a sharp ninth isn't a minor third, even in a chord with no third" {
   expect simplified(tones) == parse("7")
   expect not ["7sus4", "m7", "m7(11)"].any(other => parse(other) == tones)
 }
+
+test "any two ornaments may come in either order, and leave a dominant chord dominant" {
+  base = each("", "m", "dim", "6", "maj9", "m7", "7", "9", "13")
+  spellings = ornaments.flat_map(sign => sign.spellings.words().list())
+  for one in spellings {
+    for other in spellings {
+      tones = parse("{base}({one},{other})") else panic("it wasn't read")
+      expect parse("{base}({other},{one})") == tones
+      if base is "7" | "9" | "13" { expect simplified(tones) == parse("7") }
+    }
+  }
+}
