@@ -22,6 +22,7 @@
 
 ## Other rules
 - Exact chords match if they have the same tones and bass, so C-7 is Cm7, but C7#5 isn't C7b13.
+  A sharp ninth doesn't make a chord minor, so C7(no3,#9) isn't Cm7.
 - A sharp or a flat right after a letter belongs to the root, so C#5 is on C sharp. For that reason,
   Bb#5 is shown as Bb(#5), and a tone higher as C(#5).
 - A match covers every bar that its first and last chords are held for. Matches may overlap, and

@@ -17,6 +17,9 @@ const sixth: Tones = 1 << 9
 const seventh: Tones = 1 << 10
 const major_seventh: Tones = 1 << 11
 
+// This is an octave above the minor third, so that it can't make a chord minor.
+const sharp_ninth: Tones = 1 << 15
+
 const thirds = minor_third | major_third
 const major = root | major_third | fifth
 const minor = root | minor_third | fifth
@@ -56,12 +59,12 @@ const ornaments: List<Sign> = [
   Sign { spellings: "b5 -5", adds: flat_fifth, removes: fifth },
   Sign { spellings: "#5 +5 + aug", adds: sharp_fifth, removes: fifth },
   Sign { spellings: "b9 -9", adds: flat_ninth, removes: ninth },
-  Sign { spellings: "#9 +9", adds: minor_third, removes: ninth },
+  Sign { spellings: "#9 +9", adds: sharp_ninth, removes: ninth },
   Sign { spellings: "#11 +11 #4", adds: flat_fifth },
   Sign { spellings: "b13 -13 b6", adds: sharp_fifth },
   Sign {
     spellings: "alt",
-    adds: seventh | flat_ninth | minor_third | flat_fifth | sharp_fifth,
+    adds: seventh | flat_ninth | sharp_ninth | flat_fifth | sharp_fifth,
     removes: fifth | ninth,
   },
   Sign { spellings: "no3 omit3", adds: 0, removes: thirds },
@@ -72,8 +75,9 @@ const ornaments: List<Sign> = [
 const triangles = "Δ ∆ △ ^"
 const major_words = "maj Maj MAJ ma Ma MA M"
 
-// A quality that's partly read.
-type Reader { rest: Str, tones: Tones = major }
+// A quality that's partly read. The ornaments' tones are kept apart, so that none removes
+// another's.
+type Reader { rest: Str, tones: Tones = major, ornament_tones: Tones = 0 }
 
 // Returns the size of the longest of these spellings that the text starts with, or 0.
 fn Reader.size_of(self, spellings: Str) -> Size {
@@ -91,10 +95,21 @@ fn Reader.skip(edit self, spellings: Str) -> Bool {
   size > 0
 }
 
+fn Reader.skip_sign(edit self, signs: [Sign]) -> Sign? {
+  sign = try signs.max_by(sign => @size_of(sign.spellings))
+  if @skip(sign.spellings) { sign } else { none }
+}
+
 fn Reader.read_sign(edit self, signs: [Sign]) -> Bool {
-  sign = signs.max_by(sign => @size_of(sign.spellings)) else return false
-  if not @skip(sign.spellings) { return false }
+  sign = @skip_sign(signs) else return false
   @tones = (@tones & ~sign.removes) | sign.adds
+  true
+}
+
+fn Reader.read_ornament(edit self) -> Bool {
+  sign = @skip_sign(ornaments) else return false
+  @tones &= ~sign.removes
+  @ornament_tones |= sign.adds
   true
 }
 
@@ -130,12 +145,15 @@ pub fn parse(written: Str) -> Tones? {
   var reader = Reader { rest: text }
   if not reader.is_at_major_word() { _ = reader.read_sign(triads) }
   if not reader.read_major() { reader.read_height() }
-  while reader.skip("( ) ,") or reader.read_major() or reader.read_sign(ornaments) {}
-  if reader.rest.is_empty() { reader.tones } else { none }
+  while reader.skip("( ) ,") or reader.read_major() or reader.read_ornament() {}
+  if not reader.rest.is_empty() { return none }
+
+  // A sharp ninth adds nothing to a minor chord.
+  tones = reader.tones | reader.ornament_tones
+  if is_minor(tones) { tones & ~sharp_ninth } else { tones }
 }
 
-// Beside a major third, a minor third is really a sharp ninth.
-pub fn is_minor(tones: Tones) -> Bool { has(tones, minor_third) and not has(tones, major_third) }
+pub fn is_minor(tones: Tones) -> Bool { has(tones, minor_third) }
 
 // Returns the plain chord of this one's family: major, minor, dominant, half-diminished, diminished
 // or augmented.

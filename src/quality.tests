@@ -1,7 +1,7 @@
 fn semitones(written: Str) -> List<Int> {
   tones = parse(written) else panic("{written} wasn't read")
   var found = List<Int>()
-  for semitone in 0..12 {
+  for semitone in 0..16 {
     if ((tones >> semitone) & 1) == 1 { found.push(semitone) }
   }
 
@@ -22,7 +22,7 @@ expect all_are("madd9 m(add9)", [0, 2, 3, 7])
 expect all_are("7", [0, 4, 7, 10])
 expect all_are("maj7 Maj7 MA7 ma7 M7 Δ Δ7 ^7 △", [0, 4, 7, 11])
 expect all_are("maj9 Δ9 maj7(9)", [0, 2, 4, 7, 11])
-expect all_are("m7 mi7 min7 MI7 -7", [0, 3, 7, 10])
+expect all_are("m7 mi7 min7 MI7 -7 m7#9", [0, 3, 7, 10])
 expect all_are("m11 m9(11)", [0, 2, 3, 5, 7, 10])
 expect all_are("mM7 m(maj7) -Δ mmaj7", [0, 3, 7, 11])
 expect all_are("m7b5 m7(♭5) -7-5 ø ø7", [0, 3, 6, 10])
@@ -33,10 +33,10 @@ expect all_are("7#5 7+ +7 aug7 7(+5) 7♯5", [0, 4, 8, 10])
 expect all_are("sus sus4", [0, 5, 7])
 expect all_are("7sus 7sus4", [0, 5, 7, 10])
 expect all_are("7b9 7(-9)", [0, 1, 4, 7, 10])
-expect all_are("7#9 7+9", [0, 3, 4, 7, 10])
+expect all_are("7#9 7+9", [0, 4, 7, 10, 15])
 expect all_are("13b9 7(b9,13)", [0, 1, 4, 7, 9, 10])
 expect all_are("9#11 7(9,#11)", [0, 2, 4, 6, 7, 10])
-expect all_are("7alt alt", [0, 1, 3, 4, 6, 8, 10])
+expect all_are("7alt alt", [0, 1, 4, 6, 8, 10, 15])
 
 test "other text isn't a quality" {
   expect parse(each("8", "77", "mm", "7b", "7(b9", "su", "add", "oda", "7 ", "é")) is none
