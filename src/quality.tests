@@ -89,3 +89,7 @@ test "any two ornaments may come in either order, and leave a dominant chord dom
     }
   }
 }
+
+test "an ornament keeps its first letter" {
+  expect parse("Madd9") == parse("add9") and parse("omit3") == parse("no3")
+}
