@@ -93,3 +93,12 @@ test "any two ornaments may come in either order, and leave a dominant chord dom
 test "an ornament keeps its first letter" {
   expect parse("Madd9") == parse("add9") and parse("omit3") == parse("no3")
 }
+
+test "an ornament that's a word needs no parentheses, whatever comes before it" {
+  starts = (triads + heights).map(sign => sign.spellings).join(" ") + " {triangles} {major_words}"
+  start = each(starts.words().list() + [""])
+  for word in ornaments.flat_map(sign => sign.spellings.words().list()) {
+    if not word.bytes[0].is_letter() { continue }
+    expect parse(start + word) is some(tones) and parse("{start}({word})") == tones
+  }
+}
