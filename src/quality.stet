@@ -83,10 +83,17 @@ type Reader { rest: Str, tones: Tones = major, ornament_tones: Tones = 0 }
 fn Reader.size_of(self, spellings: Str) -> Size {
   var longest: Size = 0
   for spelling in spellings.words() {
-    if @rest.starts_with(spelling) { longest = max(longest, spelling.size) }
+    if @rest.starts_with(spelling) and not @would_cut_ornament(spelling.size) {
+      longest = max(longest, spelling.size)
+    }
   }
 
   longest
+}
+
+// Madd9 doesn't begin with Ma, nor omit3 with the o of a diminished chord.
+fn Reader.would_cut_ornament(self, size: Size) -> Bool {
+  ["add", "alt", "aug", "no3", "no5", "omit"].any(word => @rest.bytes[size - 1..].starts_with(word))
 }
 
 fn Reader.skip(edit self, spellings: Str) -> Bool {
@@ -113,10 +120,8 @@ fn Reader.read_ornament(edit self) -> Bool {
   true
 }
 
-// madd9 and MI7 are minor chords, though they start like ma9 and M7.
-fn Reader.is_at_major_word(self) -> Bool {
-  @size_of(major_words) > 0 and @size_of("madd MI Mi") == 0
-}
+// MI7 is a minor chord, though it starts like M7.
+fn Reader.is_at_major_word(self) -> Bool { @size_of(major_words) > 0 and @size_of("MI Mi") == 0 }
 
 // Reads a part such as maj7, M9 or a triangle.
 fn Reader.read_major(edit self) -> Bool {
