@@ -106,3 +106,8 @@ test "files that were joined may each have a byte order mark" {
   library = library_of("\u{feff}Title: A\n| C |\n\u{feff}Title: B\n| C |")
   expect titles(library) == ["A", "B"] and library.problems.is_empty()
 }
+
+test "a line that only looks blank doesn't end a chart" {
+  library = library_of("Title: A\n| C |\n" + each("\u{a0}", "\u{3000}# A comment") + "\n| G |")
+  expect library.tunes[0].chart.bars.size == 2 and library.problems.is_empty()
+}
