@@ -1,4 +1,5 @@
 // Chord charts as they're written. README.md describes the format.
+import unicode
 import ./chord { Chord }
 
 // A time through a repeat. The limit keeps a slip such as x4000000000 from using up the memory.
@@ -56,7 +57,7 @@ pub fn split(file: Str) -> List<Source> {
   var sources = List<Source>(), headings = Set<Text>(), has_bars = false
   for index, padded in file.lines() {
     // Files that were joined into one may each have begun with a byte order mark.
-    text = padded.trim_prefix("\u{feff}").trim()
+    text = unicode.trim(padded.trim_prefix("\u{feff}"))
     if text.is_empty() or text.starts_with("#") { continue }
     name = heading(text).map(((name, _)) => name)
     if name == "title" or sources.is_empty() or (has_bars and not continues_chart(text, headings)) {
