@@ -95,7 +95,17 @@ test "no slip of one key in Title: costs the chart above" {
 }
 
 test "a stray line of music or a direction doesn't load half of a chart" {
-  stray = each("C F / G", "D.S. al Coda", "Fine", "Tempo: 120", "Time: 3/4", "Bridge: | D |")
+  stray = each(
+    "C F / G",
+    "D.S. al Coda",
+    "Fine",
+    "Tempo: 120",
+    "Time: 3/4",
+    "Bridge: | D |",
+    "Dm7 G7 Cmja7",
+    "(D.C. al Fine)",
+    "x3",
+  )
   library = library_of("Title: Opener\n| C |\n{stray}\n| G |")
   expect library.tunes.is_empty() and library.problems.size == 1
   expect library.problems[0].starts_with("set.chart:3: ")
@@ -110,4 +120,9 @@ test "files that were joined may each have a byte order mark" {
 test "a line that only looks blank doesn't end a chart" {
   library = library_of("Title: A\n| C |\n" + each("\u{a0}", "\u{3000}# A comment") + "\n| G |")
   expect library.tunes[0].chart.bars.size == 2 and library.problems.is_empty()
+}
+
+test "a damaged form doesn't load its chart in the wrong order" {
+  library = library_of("Title: Opener\n[A] | C |\n[B] | F |\nFomr: B A")
+  expect library.tunes.is_empty() and library.problems[0].ends_with("(in Opener)")
 }
