@@ -126,3 +126,31 @@ test "a damaged form doesn't load its chart in the wrong order" {
   library = library_of("Title: Opener\n[A] | C |\n[B] | F |\nFomr: B A")
   expect library.tunes.is_empty() and library.problems[0].ends_with("(in Opener)")
 }
+
+// Returns each text that one slip of a key at `at` can make of this one.
+fn slips(text: Str, at: Size) -> List<Text> {
+  var rests: List<Text> = [copy text[at + 1..]]
+  for key in 32..127 {
+    typed = "{Char(u8(key))}"
+    rests += [typed + text[at..], typed + text[at + 1..]]
+  }
+
+  rests.map(rest => text[..at] + rest)
+}
+
+test "no slip of one key in a line of chords, a direction or a form passes for a title" {
+  line = each("Dm7 G7 / Cmaj7 A7", "D.S. al Coda x2 Fine", "Form: Solo Head Solo Head Solo")
+  for slip in slips(line, each(0..line.size)) {
+    library = library_of("Title: Opener\n[Head] | C |\n[Solo] | F |\n{slip}\n| G |")
+    expect library.tunes.size + library.problems.size == 1
+    expect library.tunes.all(tune => tune.chart.bars.last()?.line == 5)
+  }
+}
+
+test "a direction is no title, however it's written" {
+  words =
+    each("D.C. al Fine", "DS al coda", "Da Capo", "To Coda", "FINE", "x3", "4x", "Repeat 3 times")
+  (before, after) = each(("", ""), ("(", ")"), ("", "."), ("-- ", " --"))
+  library = library_of("Title: Opener\n| C |\n{before}{words}{after}" + each("", "\n| G |"))
+  expect library.tunes.is_empty() and library.problems[0].ends_with("(in Opener)")
+}
