@@ -48,5 +48,5 @@
 - Unread charts are also named on standard error. If none can be read, the program exits with 1.
 - A chart runs up to the next `Title:`. Once its music has begun, it also ends at any other line
   that may be a damaged title: an unknown or repeated heading, or words with no bar line. What follows
-  is reported as a chart with no title. Bare chords, and directions such as `D.S. al Coda` or
-  `Tempo:`, are mistakes in the chart that they're in.
+  is reported as a chart with no title. A line that's mostly chords and the chart's section names, or a
+  direction such as `(D.S. al Coda)`, `x3` or `Tempo:`, is a mistake in the chart that it's in.

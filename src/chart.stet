@@ -54,38 +54,72 @@ pub fn Source.title(self) -> Str? {
 // Splits a file into its charts, so that a mistake in one leaves the others readable. A title can
 // be damaged in any way, so below a chart's first bar, any line that isn't its own begins another.
 pub fn split(file: Str) -> List<Source> {
-  var sources = List<Source>(), headings = Set<Text>(), has_bars = false
+  var sources = List<Source>(), above = Outline {}
   for index, padded in file.lines() {
     // Files that were joined into one may each have begun with a byte order mark.
     text = unicode.trim(padded.trim_prefix("\u{feff}"))
     if text.is_empty() or text.starts_with("#") { continue }
-    name = heading(text).map(((name, _)) => name)
-    if name == "title" or sources.is_empty() or (has_bars and not continues_chart(text, headings)) {
+    if sources.is_empty() or not above.is_continued_by(text) {
       sources.push(Source { lines: [] })
-      (headings, has_bars) = (Set(), false)
+      above = Outline {}
     }
 
-    if name is some(given) { headings.add(given) } else if is_music(text) { has_bars = true }
+    above.add(text)
     sources[sources.size - 1].lines.push(Line { number: index + 1, text })
   }
 
   sources
 }
 
+// What's been seen of a chart, to tell where it ends.
+type Outline {
+  headings: Set<Text> = Set(),
+  section_words: Set<Text> = Set(),
+  has_bars: Bool = false,
+}
+
+fn Outline.add(edit self, text: Str) {
+  if heading(text) is some((name, _)) {
+    @headings.add(name)
+  } else if is_music(text) {
+    @has_bars = true
+  }
+
+  if text.strip_prefix("[") is some(label) {
+    for word in label.cut(']').0.words() { @section_words.add(word) }
+  }
+}
+
 // The format has none of these, but they're no damaged titles either. They stay in their chart as
 // mistakes, so that it isn't loaded as if it ended there.
 const direction_headings = ["tempo", "time", "feel", "style"]
-const direction_words = ["d.c.", "d.s.", "al", "to", "coda", "fine", "segno"]
 
-// Whether a line belongs to the chart above it, which has some bars and these headings.
-fn continues_chart(text: Str, headings: Set<Text>) -> Bool {
-  (name, value) = heading(text) else return is_music(text) or is_chords_or_direction(text)
-  if name is "composer" | "key" | "form" { return not headings.has(name) }
-  direction_headings.has(name) or value.starts_with("|")
+const direction_words = [
+  "dc", "ds", "da", "capo", "dal", "segno", "al", "to", "coda", "fine", "repeat", "times", "x",
+]
+
+fn Outline.is_continued_by(self, text: Str) -> Bool {
+  if heading(text) is some(("title", _)) { return false }
+  if not @has_bars { return true }
+  (name, value) = heading(text) else return is_music(text) or @is_stray_music(text)
+  if name is "composer" | "key" | "form" { return not @headings.has(name) }
+  direction_headings.has(name) or value.starts_with("|") or @is_stray_music(text)
 }
 
-fn is_chords_or_direction(text: Str) -> Bool {
-  text.words().all(word => parse_slot(word) is not none or direction_words.has(word.lower_ascii()))
+// Whether a line is chords, a form or a direction, even with a slip in it. The names of chords
+// and sections are counted apart from directions, so that A Fine Romance is still a title.
+fn Outline.is_stray_music(self, text: Str) -> Bool {
+  words = text.words().filter(word => not word.trim_chars("-").is_empty())
+  others = words.filter(word => not direction_words.has(letters_of(word)))
+  directions = words.size - others.size
+  names =
+    others.count(word => parse_slot(word) is not none or @section_words.has(word.trim_suffix(",")))
+  not words.is_empty() and (names == others.size or 2 * max(names, directions) > words.size)
+}
+
+// Returns a word's letters alone, in lower case.
+fn letters_of(word: Str) -> Text {
+  unicode.split_where(word, char => not unicode.is_letter(char)).join("").lower_ascii()
 }
 
 fn is_music(text: Str) -> Bool { text.has('|') or text.starts_with("[") }

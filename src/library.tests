@@ -69,6 +69,10 @@ test "a damaged title costs only its own chart" {
     ": Next",
     "Titel: This | That",
     "A Foggy Day",
+    "A Fine Romance",
+    "25 or 6 to 4",
+    "Eb Blues",
+    "-----",
     "Key: F",
   )
   library = library_of(
