@@ -68,6 +68,9 @@ test "a damaged title costs only its own chart" {
     "Title; Next",
     ": Next",
     "Titel: This | That",
+    "Title This | That",
+    "[Title: Next]",
+    "Titel: A B C",
     "A Foggy Day",
     "A Fine Romance",
     "25 or 6 to 4",
