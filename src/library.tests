@@ -87,18 +87,28 @@ test "a damaged title costs only its own chart" {
     == ["set.chart:5: a chart begins with Title: and a name (in the chart after Opener)"]
 }
 
-test "no slip of one key in Title: costs the chart above" {
-  (title, at) = ("Title: Next", each(0..6))
+// Returns each text that one slip of a key at `at` can make of this one.
+fn slips(text: Str, at: Size) -> List<Text> {
+  var rests: List<Text> = [copy text[at + 1..]]
   for key in 32..127 {
-    // With either of these, it's a line of music.
-    if key == '|' or (key == '[' and at == 0) { continue }
     typed = "{Char(u8(key))}"
-    for rest in [typed + title[at..], typed + title[at + 1..], copy title[at + 1..]] {
-      library = library_of("{opener}{title[..at]}{rest}\nKey: G\n| G |")
-      expect library.tunes.any(tune => tune.chart == library_of(opener).tunes[0].chart)
-      expect library.tunes.size + library.problems.size == 2
-    }
+    rests += [typed + text[at..], typed + text[at + 1..]]
   }
+
+  rests.map(rest => text[..at] + rest)
+}
+
+test "no slip of one key in Title: costs the chart above" {
+  for slip in slips("Title: " + each("Next", "This | That", "A B C"), each(0..6)) {
+    library = library_of("{opener}{slip}\nKey: G\n| G |")
+    expect library.tunes.any(tune => tune.chart == library_of(opener).tunes[0].chart)
+    expect library.tunes.size + library.problems.size == 2
+  }
+}
+
+test "a section may be called Title" {
+  library = library_of("Title: A\n| C |\n" + each("[Title]", "[Title theme]") + " |: G :|")
+  expect library.tunes[0].chart.bars.size == 2 and library.problems.is_empty()
 }
 
 test "a stray line of music or a direction doesn't load half of a chart" {
@@ -132,17 +142,6 @@ test "a line that only looks blank doesn't end a chart" {
 test "a damaged form doesn't load its chart in the wrong order" {
   library = library_of("Title: Opener\n[A] | C |\n[B] | F |\nFomr: B A")
   expect library.tunes.is_empty() and library.problems[0].ends_with("(in Opener)")
-}
-
-// Returns each text that one slip of a key at `at` can make of this one.
-fn slips(text: Str, at: Size) -> List<Text> {
-  var rests: List<Text> = [copy text[at + 1..]]
-  for key in 32..127 {
-    typed = "{Char(u8(key))}"
-    rests += [typed + text[at..], typed + text[at + 1..]]
-  }
-
-  rests.map(rest => text[..at] + rest)
 }
 
 test "no slip of one key in a line of chords, a direction or a form passes for a title" {
