@@ -101,9 +101,21 @@ const direction_words = [
 fn Outline.is_continued_by(self, text: Str) -> Bool {
   if heading(text) is some(("title", _)) { return false }
   if not @has_bars { return true }
+  if resembles_title(text) { return false }
   (name, value) = heading(text) else return is_music(text) or @is_stray_music(text)
   if name is "composer" | "key" | "form" { return not @headings.has(name) }
   direction_headings.has(name) or value.starts_with("|") or @is_stray_music(text)
+}
+
+// Whether a line begins with Title:, give or take one key.
+fn resembles_title(text: Str) -> Bool {
+  (start, _) = text.cut_text(": ")
+  if start.starts_with("[") and start.has(']') { return false }
+  word = letters_of(start)
+  if word.starts_with("title") or word == "titel" { return true }
+  4 <= word.size <= 6 and [0, 1, 2, 3, 4].any(slip => {
+    word.starts_with("title"[..slip]) and word.ends_with("title"[slip + 1..])
+  })
 }
 
 // Whether a line is chords, a form or a direction, even with a slip in it. The names of chords
