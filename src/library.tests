@@ -160,3 +160,11 @@ test "a direction is no title, however it's written" {
   library = library_of("Title: Opener\n| C |\n{before}{words}{after}" + each("", "\n| G |"))
   expect library.tunes.is_empty() and library.problems[0].ends_with("(in Opener)")
 }
+
+test "a chart that a stray line may have cut short is named" {
+  library = library_of("Title: Opener\nKey: C\n| C |\n" + each("Solos here", "Key: D") + "\n| D |")
+  expect library.problems == [
+    "set.chart:4: a chart begins with Title: and a name"
+      + " (in the chart after Opener, unless this line cuts Opener short)",
+  ]
+}
