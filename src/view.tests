@@ -227,3 +227,15 @@ test "no keys or clicks cause a panic, on a screen of any size" (
     _ = desk.frame()
   }
 }
+
+test "whatever line strays into a chart, it never opens as whole without its last bars" (
+  choices: List<u8>,
+) {
+  pieces = ["Solos", "Key:", "Arranger:", "D", "Fine", "|", "(", "-"]
+  stray = choices.first_items(5).map(choice => pieces[choice % pieces.size]).join(" ")
+  var desk = Desk.new("Title: Alpha\nKey: C\n| C |\n{stray}\n| Gaug |")
+  if desk.library.tunes.is_empty() { return }
+  screen = desk.press("\r")
+  is_whole = screen.any(line => line.contains("Gaug"))
+  expect screen.has("This chart may be cut short: it was read only up to line 4.") != is_whole
+}
