@@ -7,9 +7,9 @@
   chord, as are Cm7 and Cm, but C7 isn't C.
 - **Does a tune's last bar lead back to its first?** We assume not, unless the chart says so.
 - **Is a stray line below a chart's bars its own mistake, or the next chart's damaged title?** The
-  text can't always say. For rule 7 we assume a title, so `Solos here` in the middle of a chart is
-  reported, and the bars above it are loaded as the tune. If a title is gone altogether, what follows
-  is read as more of the chart above, up to a heading that it already has.
+  text can't always say. For rule 7 we assume a title, so after `Solos here` or a second `Key:`, the
+  bars above are loaded as the tune, without any `Form` below. The message and the tune's screen say
+  that it may be cut short. The other choice is to leave it out, though it may be sound.
 
 ## Rules that must always hold
 1. Typing my chords in another key finds the same tunes, at the same bars.

@@ -35,12 +35,14 @@ pub data Chart {
   form: Form? = none,
   bars: List<Bar> = [],
   sections: List<Section> = [],
+  // The line that ended the chart, if that may be a mistake of its own and no title at all.
+  doubtful_end: Size? = none,
 }
 
 pub data Mistake { line: Size, message: Text }
 
 // The lines of one chart, without its comments and blank lines.
-pub type Source { lines: List<Line> }
+pub type Source { lines: List<Line>, pub readonly doubtful_end: Size? = none }
 data Line { number: Size, text: Text }
 
 pub fn Source.text(self) -> Text { @lines.map(line => line.text).join("\n") }
@@ -60,6 +62,10 @@ pub fn split(file: Str) -> List<Source> {
     text = unicode.trim(padded.trim_prefix("\u{feff}"))
     if text.is_empty() or text.starts_with("#") { continue }
     if sources.is_empty() or not above.is_continued_by(text) {
+      if not sources.is_empty() and not resembles_title(text) {
+        sources[sources.size - 1].doubtful_end = index + 1
+      }
+
       sources.push(Source { lines: [] })
       above = Outline {}
     }
@@ -146,7 +152,7 @@ fn heading(text: Str) -> (Text, Str)? {
 }
 
 type Reader {
-  chart: Chart = Chart {},
+  chart: Chart,
   line: Size = 0,
   headings: Set<Text> = Set(),
   // The line of a |: whose first bar hasn't been read yet.
@@ -158,7 +164,7 @@ pub fn parse(source: Source) -> Chart {
     fail Mistake { line: first.number, message: "a chart begins with Title: and a name" }
   }
 
-  var reader = Reader {}
+  var reader = Reader { chart: Chart { doubtful_end: source.doubtful_end } }
   for line in source.lines {
     reader.line = line.number
     reader.read_line(line.text)

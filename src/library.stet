@@ -38,8 +38,9 @@ pub fn Library.new(files: [ChartFile], unread: [Text] = []) -> Library {
 
 fn chart_name(sources: [Source], index: Size) -> Text {
   if sources[index].title() is some(title) { return title }
-  if index > 0 and sources[index - 1].title() is some(above) { return "the chart after {above}" }
-  "a chart with no title"
+  above = sources.get(index - 1)?.title() else return "a chart with no title"
+  if sources[index - 1].doubtful_end is none { return "the chart after {above}" }
+  "the chart after {above}, unless this line cuts {above} short"
 }
 
 const sample_files = embed "../charts/"

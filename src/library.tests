@@ -59,32 +59,51 @@ fn library_of(text: Str) -> Library { Library.new([ChartFile { name: "set.chart"
 // Its form is at its foot, to show that the chart isn't cut short.
 const opener = "Title: Opener\nKey: C\n[A] | C | F |\nForm: A A\n"
 
-test "a damaged title costs only its own chart" {
-  title = each(
-    "Titel: Next",
-    "Song: Next",
-    "Title Next",
-    "Title : Next",
-    "Title; Next",
-    ": Next",
-    "Titel: This | That",
-    "Title This | That",
-    "[Title: Next]",
-    "Titel: A B C",
-    "A Foggy Day",
-    "A Fine Romance",
-    "25 or 6 to 4",
-    "Eb Blues",
-    "-----",
-    "Key: F",
-  )
+fn opener_and_past(title: Str) -> Library {
   library = library_of(
     opener + title + each("", "\n| G |", "\nComposer: X\n[B] | G |") + "\nTitle: Past\n| D |"
   )
   expect titles(library) == ["Opener", "Past"]
+  library
+}
+
+const no_title = "a chart begins with Title: and a name"
+
+test "a damaged title costs only its own chart" {
+  library = opener_and_past(
+    each(
+      "Titel: Next",
+      "Title Next",
+      "Title : Next",
+      "Title; Next",
+      "Titel: This | That",
+      "Title This | That",
+      "[Title: Next]",
+      "Titel: A B C",
+    )
+  )
   expect library.tunes[0].chart == library_of(opener).tunes[0].chart
+  expect library.problems == ["set.chart:5: {no_title} (in the chart after Opener)"]
+}
+
+test "a line that may or may not be a title keeps the chart above, with a warning" {
+  library = opener_and_past(
+    each(
+      "Song: Next",
+      ": Next",
+      "A Foggy Day",
+      "A Fine Romance",
+      "25 or 6 to 4",
+      "Eb Blues",
+      "-----",
+      "Key: F",
+      "Solos here",
+    )
+  )
+  expect library.tunes[0].chart
+    == chart.Chart { ..library_of(opener).tunes[0].chart, doubtful_end: 5 }
   expect library.problems
-    == ["set.chart:5: a chart begins with Title: and a name (in the chart after Opener)"]
+    == ["set.chart:5: {no_title} (in the chart after Opener, unless this line cuts Opener short)"]
 }
 
 // Returns each text that one slip of a key at `at` can make of this one.
@@ -101,7 +120,11 @@ fn slips(text: Str, at: Size) -> List<Text> {
 test "no slip of one key in Title: costs the chart above" {
   for slip in slips("Title: " + each("Next", "This | That", "A B C"), each(0..6)) {
     library = library_of("{opener}{slip}\nKey: G\n| G |")
-    expect library.tunes.any(tune => tune.chart == library_of(opener).tunes[0].chart)
+
+    // A # hides the title, so only the second key shows that another chart may have begun.
+    doubtful_end: Size? = if slip.starts_with("#") { 6 } else { none }
+    expected = chart.Chart { ..library_of(opener).tunes[0].chart, doubtful_end }
+    expect library.tunes.any(tune => tune.chart == expected)
     expect library.tunes.size + library.problems.size == 2
   }
 }

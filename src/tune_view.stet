@@ -20,6 +20,11 @@ pub fn show(edit app: App, library: Library) {
   tune = library.tunes[visit.tune]
   part = Part.new(tune.chart, app.instrument)
   heading(tune, earlier_titles)
+  if tune.chart.doubtful_end is some(line) {
+    warning = "This chart may be cut short: it was read only up to line {line}."
+    ui.label(warning, style: Style { color: :yellow })
+  }
+
   match_lines(visit, tune, part)
   ui.panel(chart_title(tune, part), height: :fill, () => {
     ui.with_size((columns, rows) => chart_rows(edit visit, tune, part, columns, rows))
