@@ -191,3 +191,13 @@ test "a chart that a stray line may have cut short is named" {
       + " (in the chart after Opener, unless this line cuts Opener short)",
   ]
 }
+
+test "a short chart that would take days to play is left out, and named" {
+  (text, line) = each(
+    ("Form: {"A ".repeat(100)}\n[A] |: {"C | D | ".repeat(10)} E :| x99", 2),
+    ("\n|: {"C D ".repeat(25)} {"| % ".repeat(50)} :| x99", 3),
+  )
+  library = library_of("Title: Long\n{text}\n{opener}")
+  expect titles(library) == ["Opener"]
+  expect library.problems == ["set.chart:{line}: this plays more than 100,000 chords (in Long)"]
+}
