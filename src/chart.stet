@@ -5,6 +5,10 @@ import ./chord { Chord }
 // A time through a repeat. The limit keeps a slip such as x4000000000 from using up the memory.
 pub type Pass = Int where 1 <= it <= 99
 
+// A form and a % each multiply a repeat, so a tune's length needs a limit too. At a chord to each
+// beat of a fast tempo, this is over five hours.
+pub const max_chords_played = 100_000
+
 pub type Slot =
   | chord(Chord)
   | no_chord

@@ -1,7 +1,7 @@
 // The order in which a chart's bars are played.
 part proofs/road_map
 
-import ./chart { Bar, Chart, Form, Mistake, Pass }
+import ./chart { Bar, Chart, Form, Mistake, Pass, max_chords_played }
 import ./performance { bars_played, has_ending, read_form, read_from, read_on, read_section }
 
 // The bars from `first` up to, but not including, `end`.
@@ -31,6 +31,7 @@ pub fn play_order(chart: Chart) -> List<Size> {
 // With a form, each section is played whole, so a repeat has to stay inside its section.
 fn play_form(chart: Chart, form: Form) -> List<Size> {
   claim if succeeds { result == read_form(chart, form.names) }
+  claim if succeeds { result.size <= max_chords_played }
   claim if succeeds {
     every bar in 0..chart.bars.size { result.has(bar) }
   }

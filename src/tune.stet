@@ -1,5 +1,5 @@
 // A chart as the band plays it, from the first bar to the last.
-import ./chart { Chart, Mistake }
+import ./chart { Chart, Mistake, max_chords_played }
 import ./chord { Chord, Detail }
 import ./performance {
   Heard, after_slots, bars_played, heard_during, heard_in, performance_of, sounds_of,
@@ -29,6 +29,7 @@ pub type Tune {
   claim @steps.map(step => step.bar) == bars_played(@chart)
   claim as_heard(@chart, @steps, @beats) == performance_of(@chart)
   claim @exact.is_of(sounds_of(@chart, :exact)) and @simple.is_of(sounds_of(@chart, :simple))
+  claim @beats.size <= max_chords_played
 
 pub fn Tune.new(take chart: Chart) -> Tune {
   claim if succeeds { result.chart == old chart }
