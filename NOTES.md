@@ -34,7 +34,8 @@
   Any other is a mistake, as are nested repeats, a missing ending and an unknown heading.
 - A count such as `x3` goes right after its `:|`, on the same line.
 - With a `Form`, every section has to be named in it, and a repeat can't leave its section.
-- A repeat is played at most 99 times, so that a slip in a count can't use up the memory.
+- A repeat is played at most 99 times, and a tune plays at most 100,000 chords, held ones included,
+  so that one chart can't use up the memory.
 - A query may be in lower case, but a chart may not. A last word that isn't yet a chord is ignored,
   with a notice. Any other word that isn't a chord empties the list.
 - The list is in order of title, and shows concert pitch. Links are in order of shared chords, with

@@ -45,6 +45,10 @@ pub data Chart {
 
 pub data Mistake { line: Size, message: Text }
 
+pub fn too_long(line: Size) -> Mistake {
+  Mistake { line, message: "this plays more than {max_chords_played.with_commas()} chords" }
+}
+
 // The lines of one chart, without its comments and blank lines.
 pub type Source { lines: List<Line>, pub readonly doubtful_end: Size? = none }
 data Line { number: Size, text: Text }

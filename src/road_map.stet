@@ -1,7 +1,7 @@
 // The order in which a chart's bars are played.
 part proofs/road_map
 
-import ./chart { Bar, Chart, Form, Mistake, Pass, max_chords_played }
+import ./chart { Bar, Chart, Form, Mistake, Pass, max_chords_played, too_long }
 import ./performance { bars_played, has_ending, read_form, read_from, read_on, read_section }
 
 // The bars from `first` up to, but not including, `end`.
@@ -84,6 +84,7 @@ fn play_form(chart: Chart, form: Form) -> List<Size> {
 
     whole.extend(orders.get(name)
       else fail Mistake { line: form.line, message: "there's no section {name}" })
+    if whole.size > max_chords_played { fail too_long(form.line) }
   }
 
   whole

@@ -1,5 +1,5 @@
 // A chart as the band plays it, from the first bar to the last.
-import ./chart { Chart, Mistake, max_chords_played }
+import ./chart { Chart, Mistake, max_chords_played, too_long }
 import ./chord { Chord, Detail }
 import ./performance {
   Heard, after_slots, bars_played, heard_during, heard_in, performance_of, sounds_of,
@@ -89,6 +89,7 @@ fn play_beats(chart: Chart, steps: [Step]) -> List<Beat> {
       }
     }
 
+    if beats.size > max_chords_played { fail too_long(bar.line) }
     last_bar_start = start
   }
 

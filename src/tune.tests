@@ -142,3 +142,9 @@ test "with any signs, holds, breaks and bass notes, matches are where a plain mo
       == expected.map(played => played[0].step)
   }
 }
+
+test "a tune may play 100,000 chords, and no more" {
+  bars = "Form: {"A ".repeat(1010)} B\n[A] |: C :| x99\n[B] |: D :| x10"
+  expect tune_of(bars).steps.size == 100_000
+  expect tune_of(bars + " | E |") fails Mistake { line: 2, .. }
+}
