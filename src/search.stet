@@ -22,6 +22,9 @@ pub fn tunes_with(tunes: [Tune], chords: [Chord], detail: Detail) -> List<Size> 
       })
   }
 
+  // Each tune is listed once, in the library's order.
+  claim every i in 1..result.size { result[i - 1] < result[i] }
+
   pattern = pattern_of(chords, detail)
   var found = List<Size>()
   for index, tune in tunes {
