@@ -126,7 +126,7 @@ fn resembles_title(text: Str) -> Bool {
   (start, _) = text.cut_text(": ")
   if start.starts_with("[") and start.has(']') { return false }
   word = letters_of(start)
-  if word.starts_with("title") or word == "titel" { return true }
+  if text.lower_ascii().starts_with("title") or word == "titel" { return true }
   4 <= word.size <= 6 and [0, 1, 2, 3, 4].any(slip => {
     word.starts_with("title"[..slip]) and word.ends_with("title"[slip + 1..])
   })

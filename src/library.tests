@@ -130,7 +130,9 @@ test "no slip of one key in Title: costs the chart above" {
 }
 
 test "a section may be called Title" {
-  library = library_of("Title: A\n| C |\n" + each("[Title]", "[Title theme]") + " |: G :|")
+  library = library_of(
+    "Title: A\n| C |\n" + each("[Title]", "[Title theme]", "[Title theme: reprise]") + " |: G :|"
+  )
   expect library.tunes[0].chart.bars.size == 2 and library.problems.is_empty()
 }
 
