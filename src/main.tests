@@ -52,3 +52,31 @@ test "it stops if there's nothing to search" {
   expect main() == 1
   expect Log.lines == ["gone: no such file or folder", "changes: found no charts to search"]
 }
+
+// A thorough run also damages this, and fails if the program then panics.
+const whole_format = """
+  # A comment
+  Title: Opener
+  Composer: A. Writer
+  Key: Eb
+  Form: A B A Coda
+  [A]
+  |: Eb6 | Cm7 / / C7/E |1,2. Fm7 | Bb7 :|3. Fm7 Bb7 | Eb6 ||
+  [B] | B♭m7 Eb7 | % | AbΔ | N.C. |
+  [Coda]
+  |: Fm9 Bb13(b9,#11) :| x3 | Eb6/9 |]
+  Title: Second
+  | Gm7 | C7 | F6 | Dm7 |
+  """
+
+test "a chart that uses all of the format is searched, transposed and linked" {
+  run_as_written()
+  Env.arguments = ["set.chart"]
+  Fs.files["set.chart"] = copy whole_format.bytes
+  for index, keys in ["Dm7 G7", "\r", "i", "\x1b[B", "\r", "\r", "\x11"] {
+    Stdin.after(1s * (index + 1), keys)
+  }
+
+  expect main() == 0 and Log.lines.is_empty()
+  expect Stdout.out.contains("after Opener") and Stdout.out.contains("For Bb instruments")
+}
