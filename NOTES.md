@@ -10,6 +10,13 @@
   text can't always say. For rule 7 we assume a title, so after `Solos here` or a second `Key:`, the
   bars above are loaded as the tune, without any `Form` below. The message and the tune's screen say
   that it may be cut short. The other choice is to leave it out, though it may be sound.
+- **May `Composer:` or `Key:` come between a chart's bars?** We assume so. If a title is gone
+  altogether, what follows is then read as more of the chart above, up to a heading that it already
+  has, so two tunes can become one with no message. Refusing such headings would catch some of those.
+- **Is a blank beside a repeat sign a bar?** We assume not, so `|: C | F |   :|` has two bars, and
+  `|: | C | F | :|` does too. The other choice is to refuse it, as any other empty bar is.
+- **Should a link in a folder be followed out of it?** We assume not. A linked .chart file is then
+  reported, but a linked folder is passed over with no message. Name it on the command line instead.
 
 ## Rules that must always hold
 1. Typing my chords in another key finds the same tunes, at the same bars.
@@ -32,6 +39,7 @@
 - `/` and `%` refer to what was just played, so in a second ending they skip the first.
 - A `:|` with no `|:` goes back to the top only if it's the first repeat and in the first section.
   Any other is a mistake, as are nested repeats, a missing ending and an unknown heading.
+- A repeat with endings needs at least two, so `|1,2.` has to be followed by a `3.`
 - A count such as `x3` goes right after its `:|`, on the same line.
 - With a `Form`, every section has to be named in it, and a repeat can't leave its section.
 - A repeat is played at most 99 times, and a tune plays at most 100,000 chords, held ones included,
@@ -48,6 +56,7 @@
 - A byte that isn't UTF-8 is read as U+FFFD. A file with such bytes and no title is left out whole.
 - Unread charts are also named on standard error. If none can be read, the program exits with 1.
 - A chart runs up to the next `Title:`. Once its music has begun, it also ends at any other line
-  that may be a damaged title: an unknown or repeated heading, or words with no bar line. What follows
-  is reported as a chart with no title. A line that's mostly chords and the chart's section names, or a
-  direction such as `(D.S. al Coda)`, `x3` or `Tempo:`, is a mistake in the chart that it's in.
+  that may be a damaged title: one that resembles `Title:`, an unknown or repeated heading, or words
+  with no bar line. What follows is reported as a chart with no title. Unless it resembles
+  `Title:`, a line that's mostly chords and the chart's section names, or a direction such as
+  `(D.S. al Coda)`, `x3` or `Tempo:`, is a mistake in the chart that it's in.

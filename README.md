@@ -71,7 +71,7 @@ These are proved, for a query and charts that have been read and accepted:
   is played. A tune is searched as the chords of those bars, with `/` and `%` filled in. The rules
   that this is proved against are in src/performance.stet, which reads a chart as a player does.
 - A search finds every place where a tune has the chords in some key, and no other place. It lists
-  just the tunes that have such a place.
+  just the tunes that have such a place, each once.
 - The bars and chords that are picked out for a match are just those played during it, from where
   its first chord begins to where its last one ends.
 - Moving the query to another key, or respelling its roots and bass notes, finds the same places,
@@ -83,6 +83,7 @@ These are proved, for a query and charts that have been read and accepted:
 - Another tune is linked, once, just when it has the next two chords, or the matched chords and the
   next one. The link's place has the most of the next chords, and in a tie, one with `+ match` wins.
   Its count, its `+ match`, its semitones and the order of the links are right.
+- No tune plays more than 100,000 chords. That's checked as each chart is loaded.
 
 The proofs take as given the pitch and name of each note and instrument, the signature of each key,
 and the families above. They don't rule out a panic, or that a sound chart is refused.
@@ -91,4 +92,5 @@ Those are only tested, and so are these: reading symbols and charts, refusing a 
 keeping its neighbors, loading files, a part's key if the chart gives none, writing out bar numbers
 and chord names, following a link, and all that's on the screen. Playing order, matches, bar numbers,
 links and the screen's highlights are compared with plain models, on generated charts that have
-forms, repeats, shared endings, `/`, `%`, N.C. and bass notes. The built program is run on 5,000 tunes.
+forms, repeats, shared endings, `/`, `%`, N.C. and bass notes. Transposed names are read back, on
+every root and for every instrument. The built program is run on 5,000 tunes.
