@@ -1,15 +1,6 @@
 # Notes
 
 ## Open questions
-- **Must a tune that shares "the chords that follow" have the searched chords too?** We assume not.
-  It's listed if it has at least the next two chords, or the searched chords and the next one.
-- **How simple is a "simpler form"?** We assume a chord's family, so that C6, Cmaj7 and C are one
-  chord, as are Cm7 and Cm, but C7 isn't C.
-- **Does a tune's last bar lead back to its first?** We assume not, unless the chart says so.
-- **Is a stray line below a chart's bars its own mistake, or the next chart's damaged title?** The
-  text can't always say. For rule 7 we assume a title, so after `Solos here` or a second `Key:`, the
-  bars above are loaded as the tune, without any `Form` below. The message and the tune's screen say
-  that it may be cut short. The other choice is to leave it out, though it may be sound.
 - **May `Composer:` or `Key:` come between a chart's bars?** We assume so. If a title is gone
   altogether, what follows is then read as more of the chart above, up to a heading that it already
   has, so two tunes can become one with no message. Refusing such headings would catch some of those.
@@ -28,6 +19,11 @@
 7. A chart that can't be read is named, with its line, and never costs me the other charts.
 
 ## Other rules
+- A linked tune needn't have the searched chords. It's listed if it has at least the next two
+  chords, or the searched chords and the next one.
+- A simpler form is the chord's family, so C6, Cmaj7 and C are one chord, as are Cm7 and Cm, but C7
+  isn't C.
+- A tune's last bar doesn't lead back to its first, unless the chart says so.
 - Exact chords match if they have the same tones and bass, so C-7 is Cm7, but C7#5 isn't C7b13.
   A sharp ninth doesn't make a chord minor, so C7(no3,#9) isn't Cm7.
 - A sharp or a flat right after a letter belongs to the root, so C#5 is on C sharp. For that reason,
@@ -60,3 +56,5 @@
   with no bar line. What follows is reported as a chart with no title. Unless it resembles
   `Title:`, a line that's mostly chords and the chart's section names, or a direction such as
   `(D.S. al Coda)`, `x3` or `Tempo:`, is a mistake in the chart that it's in.
+- A chart that may be cut short, as by `Solos here` or a second `Key:`, loads without any `Form`
+  below that line. The message and the tune's screen both warn of it.
