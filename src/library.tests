@@ -203,3 +203,39 @@ test "a short chart that would take days to play is left out, and named" {
   expect titles(library) == ["Opener"]
   expect library.problems == ["set.chart:{line}: this plays more than 100,000 chords (in Long)"]
 }
+
+// Returns a line for each heading that's chosen, once, in the order that they're chosen.
+fn headings(choices: [u8], composer: Str, key: Str, form: Str) -> Text {
+  all = ["Composer: {composer}\n", "Key: {key}\n", "Form: {form}\n"]
+  var lines = List<Text>()
+  for choice in choices.first_items(3) { lines.push_unique(all[choice % 3]) }
+  lines.join("")
+}
+
+test "whatever headings a tune with no title has, the one above is as it would be alone" (
+  own: List<u8>,
+  first: u8,
+  more: List<u8>,
+) {
+  above =
+    "Title: Opener\n{headings(own, "X", "C", "A A")}[A] " + each("| C | F |\n", "|: C | F\n:| x3\n")
+  lead_in = each("", "[B]\n", "[B] |:\n")
+  below = headings([first] + more, "Y", "G", "B B") + each("| G :|", "[B]\n| H |", "Time: 3/4\nG |")
+  library = library_of("{above}{lead_in}{below}\nTitle: Past\n| D |")
+  line = (above + lead_in).count("\n") + 1
+  expect titles(library) == ["Opener", "Past"]
+  expect library.tunes[0].chart
+    == chart.Chart { ..library_of(above).tunes[0].chart, doubtful_end: line }
+  expect library.problems.size == 1 and library.problems[0].starts_with("set.chart:{line}: ")
+}
+
+test "a heading is a chart's own, unless it has bars on both sides" {
+  lines = ["[A]", "|:", "C | F |", "| G", ":| x3"]
+  at = each(0..=lines.size)
+  heading = each("Composer: X", "Key: C", "Form: A A")
+  library = library_of(
+    "Title: Opener\n{lines[..at].join("\n")}\n{heading}\n{lines[at..].join("\n")}\n"
+      + "Title: Past\n| D |"
+  )
+  expect (titles(library) == ["Opener", "Past"] and library.problems.is_empty()) == (at != 3)
+}
