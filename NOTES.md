@@ -1,9 +1,9 @@
 # Notes
 
 ## Open questions
-- **May `Composer:` or `Key:` come between a chart's bars?** We assume so. If a title is gone
-  altogether, what follows is then read as more of the chart above, up to a heading that it already
-  has, so two tunes can become one with no message. Refusing such headings would catch some of those.
+- **Whose is a heading at a chart's foot, when the next title is missing?** It has bars above and
+  below it, so we assume that it ends the chart, even if a second `Key:` comes after it. The chart
+  loads with its warning, and without that heading, which may have been its `Form`.
 - **Is a blank beside a repeat sign a bar?** We assume not, so `|: C | F |   :|` has two bars, and
   `|: | C | F | :|` does too. The other choice is to refuse it, as any other empty bar is.
 - **Should a link in a folder be followed out of it?** We assume not. A linked .chart file is then
@@ -58,3 +58,7 @@
   `(D.S. al Coda)`, `x3` or `Tempo:`, is a mistake in the chart that it's in.
 - A chart that may be cut short, as by `Solos here` or a second `Key:`, loads without any `Form`
   below that line. The message and the tune's screen both warn of it.
+- A `Composer:`, `Key:` or `Form:` with bars above and below it, and no title or damaged title before
+  those below, ends its chart. The rest is reported at that line, and takes with it a section's name
+  or a `|:` that has no bar yet. The bars above are refused if they can't be played alone, as when a
+  repeat is still open, or their `Form` names a section that was cut off.

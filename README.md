@@ -59,6 +59,10 @@ Charts are UTF-8 text, in concert pitch. A file may hold many, and each begins w
 A stray line below a chart's bars, such as `Solos here`, can't be told from the next chart's damaged
 title. The bars above it load as the tune, with a warning that it may be cut short.
 
+Put `Composer:`, `Key:` and `Form:` above a chart's first bar or below its last. Between bars, one is
+taken for the start of a chart whose title is missing, and ends the chart above with that warning.
+A missing title with no heading after it can't be noticed, so the two tunes load as one.
+
 | Simplified, these count | as |
 |-|-|
 | C6, C6/9, Cmaj7, Cadd9, Csus4, C/E | C |

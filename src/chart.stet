@@ -50,7 +50,13 @@ pub fn too_long(line: Size) -> Mistake {
 }
 
 // The lines of one chart, without its comments and blank lines.
-pub type Source { lines: List<Line>, pub readonly doubtful_end: Size? = none }
+pub type Source {
+  lines: List<Line>,
+  pub readonly doubtful_end: Size? = none,
+  // Whether it was ended by a heading that has more bars below it.
+  ends_between_bars: Bool = false,
+}
+
 data Line { number: Size, text: Text }
 
 pub fn Source.text(self) -> Text { @lines.map(line => line.text).join("\n") }
@@ -63,32 +69,49 @@ pub fn Source.title(self) -> Str? {
 
 // Splits a file into its charts, so that a mistake in one leaves the others readable. A title can
 // be damaged in any way, so below a chart's first bar, any line that isn't its own begins another.
+// A title can also be missing, so a heading between two bars does too.
 pub fn split(file: Str) -> List<Source> {
+  lines = lines_of(file)
   var sources = List<Source>(), above = Outline {}
-  for index, padded in file.lines() {
-    // Files that were joined into one may each have begun with a byte order mark.
-    text = unicode.trim(padded.trim_prefix("\u{feff}"))
-    if text.is_empty() or text.starts_with("#") { continue }
-    if sources.is_empty() or not above.is_continued_by(text) {
-      if not sources.is_empty() and not resembles_title(text) {
-        sources[sources.size - 1].doubtful_end = index + 1
+  for index, line in lines {
+    is_between_bars =
+      above.has_bars and is_optional_heading(line.text) and above.reaches_bar(lines[index..])
+    if sources.is_empty() or is_between_bars or not above.is_continued_by(line.text) {
+      if not sources.is_empty() and not resembles_title(line.text) {
+        edit ended = sources[sources.size - 1]
+        ended.doubtful_end = line.number
+        ended.ends_between_bars = is_between_bars
       }
 
       sources.push(Source { lines: [] })
       above = Outline {}
     }
 
-    above.add(text)
-    sources[sources.size - 1].lines.push(Line { number: index + 1, text })
+    above.add(line.text)
+    sources[sources.size - 1].lines.push(line)
   }
 
   sources
+}
+
+fn lines_of(file: Str) -> List<Line> {
+  var lines = List<Line>()
+  for index, padded in file.lines() {
+    // Files that were joined into one may each have begun with a byte order mark.
+    text = unicode.trim(padded.trim_prefix("\u{feff}"))
+    if text.is_empty() or text.starts_with("#") { continue }
+    lines.push(Line { number: index + 1, text })
+  }
+
+  lines
 }
 
 // What's been seen of a chart, to tell where it ends.
 type Outline {
   headings: Set<Text> = Set(),
   section_words: Set<Text> = Set(),
+  // Its music may begin with a section's name or a repeat sign, on a line above its first bar.
+  has_music: Bool = false,
   has_bars: Bool = false,
 }
 
@@ -96,7 +119,8 @@ fn Outline.add(edit self, text: Str) {
   if heading(text) is some((name, _)) {
     @headings.add(name)
   } else if is_music(text) {
-    @has_bars = true
+    @has_music = true
+    if has_bar(text) and not resembles_title(text) { @has_bars = true }
   }
 
   if text.strip_prefix("[") is some(label) {
@@ -114,11 +138,23 @@ const direction_words = [
 
 fn Outline.is_continued_by(self, text: Str) -> Bool {
   if heading(text) is some(("title", _)) { return false }
-  if not @has_bars { return true }
+  if not @has_music { return true }
   if resembles_title(text) { return false }
   (name, value) = heading(text) else return is_music(text) or @is_stray_music(text)
-  if name is "composer" | "key" | "form" { return not @headings.has(name) }
+  if is_optional_heading(text) { return not @headings.has(name) }
   direction_headings.has(name) or value.starts_with("|") or @is_stray_music(text)
+}
+
+// Whether these lines have a bar before any title, whole or damaged. A repeated heading doesn't
+// count as one here, since the headings above it may be the next tune's too.
+fn Outline.reaches_bar(self, lines: [Line]) -> Bool {
+  for line in lines {
+    if is_optional_heading(line.text) { continue }
+    if not @is_continued_by(line.text) { return false }
+    if has_bar(line.text) { return true }
+  }
+
+  false
 }
 
 // Whether a line begins with Title:, give or take one key.
@@ -150,6 +186,21 @@ fn letters_of(word: Str) -> Text {
 
 fn is_music(text: Str) -> Bool { text.has('|') or text.starts_with("[") }
 
+const signs_and_spaces = ascii_set("|:] \t")
+
+// Whether a line of music has more than a section's name, bar lines and counts.
+fn has_bar(text: Str) -> Bool {
+  bars = if text.starts_with("[") { text.cut(']').1 else "" } else { text }
+  bars.has('|')
+    and bars.split_in(signs_and_spaces).any(word => not word.is_empty() and not is_count(word))
+}
+
+fn is_count(word: Str) -> Bool { word.starts_with("x") }
+
+fn is_optional_heading(text: Str) -> Bool {
+  heading(text) is some(("composer" | "key" | "form", _))
+}
+
 // Reads a line such as "Title: Avalon" as its name, in lower case, and its value.
 fn heading(text: Str) -> (Text, Str)? {
   (name, rest) = text.cut(':')
@@ -178,6 +229,7 @@ pub fn parse(source: Source) -> Chart {
     reader.read_line(line.text)
   }
 
+  if source.ends_between_bars { reader.drop_lead_in() }
   if reader.opening is some(line) { fail Mistake { line, message: "no bar follows this |:" } }
   reader.check_last_section()
   if reader.chart.bars.is_empty() { fail reader.mistake("this chart has no bars") }
@@ -194,6 +246,12 @@ fn Reader.read_line(edit self, text: Str) {
   @check_last_section()
   @chart.sections.push(Section { name: name.trim(), first_bar: @chart.bars.size, line: @line })
   if not rest.is_blank() { @read_bars(rest) }
+}
+
+// A section's name or a |: after the last bar belongs to the bars that were cut off.
+fn Reader.drop_lead_in(edit self) {
+  @opening = none
+  if @chart.sections.last()?.first_bar == @chart.bars.size { _ = @chart.sections.pop() }
 }
 
 fn Reader.check_last_section(self) {
@@ -252,7 +310,7 @@ fn Reader.read_cell(edit self, cell: Str, follows_bar_line: Bool, follows_repeat
   }
 
   for index, word in inside.trim_suffix(":").words().list() {
-    if bar.slots.is_empty() and word.starts_with("x") {
+    if bar.slots.is_empty() and is_count(word) {
       @read_times(word, is_at_closing: follows_repeat and index == 0 and @opening is none)
     } else if bar.slots.is_empty() and bar.ending.is_empty() and word.bytes[0].is_digit() {
       bar.ending = @read_ending(word)

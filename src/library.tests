@@ -96,7 +96,6 @@ test "a line that may or may not be a title keeps the chart above, with a warnin
       "25 or 6 to 4",
       "Eb Blues",
       "-----",
-      "Key: F",
       "Solos here",
     )
   )
@@ -104,6 +103,21 @@ test "a line that may or may not be a title keeps the chart above, with a warnin
     == chart.Chart { ..library_of(opener).tunes[0].chart, doubtful_end: 5 }
   expect library.problems
     == ["set.chart:5: {no_title} (in the chart after Opener, unless this line cuts Opener short)"]
+}
+
+test "a second key ends a chart, at the first of the headings with it if bars follow them" {
+  (rest, line) = each(("", 5), ("\n| G |", 4), ("\nComposer: X\n[B] | G |", 4))
+  library = library_of("{opener}Key: F{rest}\nTitle: Past\n| D |")
+  expect titles(library) == ["Opener", "Past"]
+  expect library.tunes[0].chart == opener_cut_at(line)
+  expect library.problems == [
+    "set.chart:{line}: {no_title} (in the chart after Opener, unless this line cuts Opener short)",
+  ]
+}
+
+fn opener_cut_at(line: Size) -> chart.Chart {
+  above = opener.lines()[..line - 1].join("\n")
+  chart.Chart { ..library_of(above).tunes[0].chart, doubtful_end: line }
 }
 
 // Returns each text that one slip of a key at `at` can make of this one.
@@ -121,9 +135,13 @@ test "no slip of one key in Title: costs the chart above" {
   for slip in slips("Title: " + each("Next", "This | That", "A B C"), each(0..6)) {
     library = library_of("{opener}{slip}\nKey: G\n| G |")
 
-    // A # hides the title, so only the second key shows that another chart may have begun.
-    doubtful_end: Size? = if slip.starts_with("#") { 6 } else { none }
-    expected = chart.Chart { ..library_of(opener).tunes[0].chart, doubtful_end }
+    // A # hides the title, which leaves the opener's form between two bars.
+    expected = if slip.starts_with("#") {
+      opener_cut_at(4)
+    } else {
+      library_of(opener).tunes[0].chart
+    }
+
     expect library.tunes.any(tune => tune.chart == expected)
     expect library.tunes.size + library.problems.size == 2
   }
@@ -173,8 +191,15 @@ test "no slip of one key in a line of chords, a direction or a form passes for a
   line = each("Dm7 G7 / Cmaj7 A7", "D.S. al Coda x2 Fine", "Form: Solo Head Solo Head Solo")
   for slip in slips(line, each(0..line.size)) {
     library = library_of("Title: Opener\n[Head] | C |\n[Solo] | F |\n{slip}\n| G |")
-    expect library.tunes.size + library.problems.size == 1
-    expect library.tunes.all(tune => tune.chart.bars.last()?.line == 5)
+    plain = slip.trim().lower_ascii()
+    if plain.starts_with("form:") and not plain.starts_with("form:|") {
+      // This is still a heading, and it's between two bars.
+      expect library.tunes.map(tune => tune.chart.doubtful_end) == [4]
+        and library.problems.size == 1
+    } else {
+      expect library.tunes.size + library.problems.size == 1
+      expect library.tunes.all(tune => tune.chart.bars.last()?.line == 5)
+    }
   }
 }
 
