@@ -264,3 +264,17 @@ test "a heading is a chart's own, unless it has bars on both sides" {
   )
   expect (titles(library) == ["Opener", "Past"] and library.problems.is_empty()) == (at != 3)
 }
+
+test "a blank bar beside a repeat sign is refused, and costs only its own chart" {
+  bars = each(
+    "|: C6 | F7 |   :|",
+    "|:    | C6 | F7 :|",
+    "|: | C6 | F7 | :|",
+    "| C6 | F7 |   |: G7 | C6 :|",
+    "|: C6 | F7 :|   | G7 | C6 |",
+  )
+  library = library_of("Title: Blank\n{bars}\n{opener}")
+  expect titles(library) == ["Opener"]
+  expect library.problems
+    == ["set.chart:2: a bar is empty: write / to hold the chord, or N.C. (in Blank)"]
+}

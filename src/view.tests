@@ -254,6 +254,14 @@ test "the headings below a chart's last bar are its own" {
   expect desk.press("G7 C6").has("Last 1 4, 1 G7 | C6")
 }
 
+test "a gap between two repeats, a count and a double bar are no bars" {
+  var desk = Desk.new("Title: Alpha\n|: C6 | F7 :| |: G7 | C6 :| x3 | D7 || G7 |]")
+  expect desk.library.tunes[0].chart.bars.size == 6
+  expect desk.press("G7 C6").has("Alpha 3 3-4 (1st time) G7 | C6")
+  _ = desk.press(escape)
+  expect desk.press("D7 G7").has("Alpha 1 5-6 D7 | G7")
+}
+
 test "whatever line strays into a chart, it never opens as whole without its last bars" (
   choices: List<u8>,
 ) {
