@@ -81,3 +81,23 @@ test "a repeat takes a count just when that's right after its closing bar line" 
   times = read("|: C :|{between} x4 E |").bars[0].times catch _ { none }
   expect (times == 4) == between.trim_chars("|").is_empty()
 }
+
+test "a blank between any two bar lines is an empty bar, unless two repeats meet there" {
+  lines = ["|", "||", "|]", "|:", ":|", ":|:", "||:", ":||", ":|]"]
+  (left, right) = (each(lines), each(lines))
+  blank = each(" ", "     ", "\t", "\u{a0}")
+  (before, after) = each(("|: C ", " D :|"), ("|: C\n", " D :|"), ("|: C ", "\nD :|"))
+  answer = first_chords(read(before + left + blank + right + after)) catch e { e.message }
+  expect answer
+    == if left == ":|" and right == "|:" {
+      "C D"
+    } else {
+      "a bar is empty: write / to hold the chord, or N.C."
+    }
+}
+
+test "a repeat sign may be alone at either end of a line" {
+  chart = read(each("| C |:\nD | E :|", "| C\n|:\n| D | E |\n:|", "| C |: D | E\n:| x2"))
+  expect chart.bars.map(bar => (bar.opens_repeat, bar.closes_repeat))
+    == [(false, false), (true, false), (false, true)]
+}
