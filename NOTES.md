@@ -4,8 +4,6 @@
 - **Whose is a heading at a chart's foot, when the next title is missing?** It has bars above and
   below it, so we assume that it ends the chart, even if a second `Key:` comes after it. The chart
   loads with its warning, and without that heading, which may have been its `Form`.
-- **Is a blank beside a repeat sign a bar?** We assume not, so `|: C | F |   :|` has two bars, and
-  `|: | C | F | :|` does too. The other choice is to refuse it, as any other empty bar is.
 - **Should a link in a folder be followed out of it?** We assume not. A linked .chart file is then
   reported, but a linked folder is passed over with no message. Name it on the command line instead.
 
@@ -37,6 +35,7 @@
   Any other is a mistake, as are nested repeats, a missing ending and an unknown heading.
 - A repeat with endings needs at least two, so `|1,2.` has to be followed by a `3.`
 - A count such as `x3` goes right after its `:|`, on the same line.
+- The gap between two repeats is only that of `:| |:`, so `:|| |:` and `:| ||:` have an empty bar.
 - With a `Form`, every section has to be named in it, and a repeat can't leave its section.
 - A repeat is played at most 99 times, and a tune plays at most 100,000 chords, held ones included,
   so that one chart can't use up the memory.

@@ -53,6 +53,8 @@ Charts are UTF-8 text, in concert pitch. A file may hold many, and each begins w
   is how to write a D.C., a D.S. or a coda. If a name has a space, put commas between the names.
 - `|:` and `:|` repeat, twice unless `x3` follows. `1.`, `2.` or `1,2.` starts an ending.
 - `/` holds the chord, `%` plays the last bar again, and `N.C.` is a break.
+- A blank between two bar lines on one line is refused as an empty bar, with or without repeat dots.
+  Only the gap in `:| |:` is no bar, however wide it is, so a bar left blank there can't be noticed.
 - The usual symbols are read, such as `C-7`, `Cmi7`, `CΔ`, `Cø`, `C°7`, `C+`, `C7alt`, `C9sus`,
   `Cm(maj7)`, `C7(b9,#11)` and `C/E`.
 

@@ -284,13 +284,10 @@ fn Reader.read_bars(edit self, text: Str) {
   cells = plain.split('|').list()
   if cells.size == 1 { fail @mistake("bars go between | signs") }
   for index, cell in cells {
-    // A double bar has nothing inside it, and a gap beside a repeat sign is just a gap.
-    is_empty_bar = 0 < index < cells.size - 1
-      and not cell.is_empty()
-      and cell.is_blank()
-      and not cells[index - 1].ends_with(":")
-      and not cells[index + 1].starts_with(":")
-    if is_empty_bar {
+    if 0 < index < cells.size - 1 and is_blank_cell(cell) {
+      is_between_repeats =
+        cells[index - 1].ends_with(":") and not cell.has(':') and cells[index + 1].starts_with(":")
+      if is_between_repeats { continue }
       fail @mistake("a bar is empty: write / to hold the chord, or N.C.")
     }
 
@@ -299,6 +296,12 @@ fn Reader.read_bars(edit self, text: Str) {
       and before.ends_with(":")
     @read_cell(cell, follows_bar_line: index > 0, follows_repeat: follows_repeat)
   }
+}
+
+// A double bar and a :|: have nothing inside them, not even a space.
+fn is_blank_cell(cell: Str) -> Bool {
+  inside = cell.trim_chars(":")
+  not inside.is_empty() and unicode.trim(inside).is_empty()
 }
 
 // Reads what's between two bar lines, including the dots of their repeat signs.

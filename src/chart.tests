@@ -54,8 +54,10 @@ test "a mistake is explained" {
     ("[A]\n[B] | C |", "section A has no bars"),
     ("| C |\n[B]", "section B has no bars"),
     ("| C |:", "no bar follows this |:"),
-    ("| C |: :|", "this repeat has no bars"),
-    ("|: C :| :|", "this repeat is closed twice"),
+    ("| C |: :|", "a bar is empty: write / to hold the chord, or N.C."),
+    ("|: C :| :|", "a bar is empty: write / to hold the chord, or N.C."),
+    ("| C |:\n:|", "this repeat has no bars"),
+    ("|: C :|\n:|", "this repeat is closed twice"),
     ("| C | x3", "x3 has to follow a :|"),
     ("|: C :| x100", "a count runs from x1 to x99, unlike x100"),
     ("|: C |1.D :|", "write an ending as in 1. or 1,2. with a space after it, not 1.D"),
