@@ -1,3 +1,4 @@
+import file_details
 import system { FakeDisk }
 
 fn disk_with_charts() -> FakeDisk {
@@ -38,4 +39,28 @@ test "a byte that isn't UTF-8 costs at most its own chart" {
   library = load(["set.chart"])
   expect titles(library) == ["Before", "Caf\u{fffd}", "Past"]
   expect library.problems == ["set.chart:6: C\u{fffd} isn't a chord (in Damaged)"]
+}
+
+fn link_to_another_band() {
+  Fs.files["lib/a.chart"] = copy "Title: Here\n| C |".bytes
+  Fs.files["other/b.chart"] = copy "Title: There\n| C |".bytes
+  file_details.make_symlink("../other", "lib/basie")
+  file_details.make_symlink("../other", "lib/.old")
+  file_details.make_symlink("../other/b.chart", "lib/c.chart")
+}
+
+const not_followed = "it's a link that wasn't followed, but you can name it on the command line"
+
+test "a link out of a folder is named, unless it's hidden" {
+  link_to_another_band()
+  library = load(["lib"])
+  expect titles(library) == ["Here"]
+  expect library.problems == ["lib/basie: {not_followed}", "lib/c.chart: {not_followed}"]
+}
+
+test "a link that's given is followed, and isn't reported" {
+  link_to_another_band()
+  library = if each(true, false) { load(["lib", "lib/basie"]) } else { load(["lib/basie", "lib"]) }
+  expect titles(library) == ["Here", "There"]
+  expect library.problems == ["lib/c.chart: {not_followed}"]
 }
