@@ -64,3 +64,55 @@ test "a link that's given is followed, and isn't reported" {
   expect titles(library) == ["Here", "There"]
   expect library.problems == ["lib/c.chart: {not_followed}"]
 }
+
+// Makes a link in band/sub, beside two hidden ones that it may lead through.
+fn make_link(name: Str, target: Path) {
+  for (file, title) in [("band/a", "Here"), ("band/sub/b", "Below"), ("other/c", "There")] {
+    Fs.files["{file}.chart"] = copy "Title: {title}\n| C |".bytes
+  }
+
+  file_details.make_symlink("../../other", "band/sub/.out")
+  file_details.make_symlink(".loop", "band/sub/.loop")
+  file_details.make_symlink(target, "band/sub/{name}")
+}
+
+test "every link that leads out or nowhere is named, whatever it's called" {
+  name = each("x", "x.chart", "x.pdf", ".x", ".x.chart")
+  targets: List<Path> = [
+    "../../other", "../../other/c.chart", "/here/other", "../..", ".out", ".out/c.chart",
+    "gone", "../../gone", "b.chart/gone", ".loop",
+  ]
+  make_link(name, targets[each(0..targets.size)])
+  library = load(["band"])
+  expect titles(library) == ["Below", "Here"]
+  expect library.problems.size == if name.starts_with(".") { 0 } else { 1 }
+  expect library.problems.all(problem => problem == "band/sub/{name}: {not_followed}")
+}
+
+test "a link that stays inside its folder is read if it's called a chart, and isn't reported" {
+  name = each("x", "x.chart")
+  Fs.files["band/d.txt"] = copy "Title: Linked\n| C |".bytes
+  targets: List<Path> = ["../d.txt", "/here/band/d.txt"]
+  make_link(name, targets[each(0..targets.size)])
+  file_details.make_symlink("sub", "band/folder")
+  file_details.make_symlink("..", "band/sub/top")
+  library = load(["band"])
+  expect titles(library).has("Linked") == (name == "x.chart") and library.problems.is_empty()
+}
+
+test "a link counts as given however it's spelled, but not if only its target or a twin is" {
+  make_link("x", "../../other")
+  file_details.make_symlink("../../other", "band/sub/twin")
+  cases: List<(Path, List<Text>)> = [
+    ("band/sub/x/", ["twin"]),
+    ("./band/sub/x", ["twin"]),
+    ("/here/band/sub/x", ["twin"]),
+    ("other/../band/sub/twin", ["x"]),
+    ("other", ["twin", "x"]),
+    ("band/sub/x/c.chart", ["twin", "x"]),
+  ]
+  (given, reported) = cases[each(0..cases.size)]
+  library = load(["band", given])
+  expect titles(library) == ["Below", "Here", "There"]
+  expect library.problems == reported.map(name => "band/sub/{name}: {not_followed}")
+}
