@@ -4,8 +4,6 @@
 - **Whose is a heading at a chart's foot, when the next title is missing?** It has bars above and
   below it, so we assume that it ends the chart, even if a second `Key:` comes after it. The chart
   loads with its warning, and without that heading, which may have been its `Form`.
-- **Should a link in a folder be followed out of it?** We assume not. A linked .chart file is then
-  reported, but a linked folder is passed over with no message. Name it on the command line instead.
 
 ## Rules that must always hold
 1. Typing my chords in another key finds the same tunes, at the same bars.
@@ -48,6 +46,9 @@
 - The easier key has fewer sharps or flats. A chart with no `Key` is in that of its last chord, if it
   also begins on that root. If not, or in a tie, the part keeps its roots nearest to the natural notes.
 - Hidden files in a folder are skipped, and an identical copy of a chart is loaded once.
+- A link in a folder is reported if its way leaves the folder at any point, or leads nowhere, unless
+  it's hidden or is itself on the command line. Naming only what it leads to isn't enough. Of the
+  links that stay inside, those called .chart are read, and the rest are passed over.
 - A byte that isn't UTF-8 is read as U+FFFD. A file with such bytes and no title is left out whole.
 - Unread charts are also named on standard error. If none can be read, the program exits with 1.
 - A chart runs up to the next `Title:`. Once its music has begun, it also ends at any other line

@@ -9,6 +9,9 @@ share the chords that follow.
     tmp/main charts                 # every .chart file in a folder and below it
     tmp/main charts/forms.chart     # or any number of files and folders
 
+A link isn't followed out of a folder. One that leads out, or nowhere, is named under Ctrl-O and on
+standard error. To search it, name it on the command line too.
+
 In the samples, type `dm7 g7 cmaj7`, press Tab to simplify the chords, and press Enter. After You've
 Gone opens where its B section leads back into A. Press `i` to see it as the trumpets would, and
 Enter to go on to a tune that continues the same way.

@@ -92,11 +92,15 @@ test "every link that leads out or nowhere is named, whatever it's called" {
 test "a link that stays inside its folder is read if it's called a chart, and isn't reported" {
   name = each("x", "x.chart")
   Fs.files["band/d.txt"] = copy "Title: Linked\n| C |".bytes
-  targets: List<Path> = ["../d.txt", "/here/band/d.txt"]
+  targets: List<Path> = [
+    "../d.txt", "./../sub/../d.txt", "/here/band/d.txt", "/here/band/sub/../d.txt",
+  ]
   make_link(name, targets[each(0..targets.size)])
   file_details.make_symlink("sub", "band/folder")
   file_details.make_symlink("..", "band/sub/top")
-  library = load(["band"])
+  file_details.make_symlink("band", "alias")
+  folders: List<Path> = ["band", "band/", "alias", "/here/band/."]
+  library = load([folders[each(0..folders.size)]])
   expect titles(library).has("Linked") == (name == "x.chart") and library.problems.is_empty()
 }
 

@@ -24,3 +24,7 @@ check() {
 check "lib" "lib/basie: $link" "lib/c.chart: $link" "$here"
 check "lib lib/basie" "lib/c.chart: $link" "$here" "$there"
 check "lib/basie/ lib" "lib/c.chart: $link" "$there" "$here"
+
+rm lib/basie
+ln -s "$PWD/other" lib/basie
+check "lib" "lib/basie: $link" "lib/c.chart: $link" "$here"
