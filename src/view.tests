@@ -273,3 +273,44 @@ test "whatever line strays into a chart, it never opens as whole without its las
   is_whole = screen.any(line => line.contains("Gaug"))
   expect screen.has("This chart may be cut short: it was read only up to line 4.") != is_whole
 }
+
+// Returns the words on each row inside the chart's panel, after these keys.
+fn Desk.chart_rows(edit self, keys: Str) -> List<List<Text>> {
+  screen = @press(keys)
+  top = screen.find_where(line => line.starts_with("╭")) else return []
+  rows = screen[top + 1..]
+  rows[..rows.find_where(line => not line.starts_with("│")) else rows.size].map(
+    line => line.replace("│", "").words().map(word => copy word)
+  )
+}
+
+const wide = """
+  Title: Wide
+  [Saxophone soli]
+  | Cmaj7(#11) C#dim7 Dm7(b5) G7(b9,#11) Em7(b5) A7(b9,b13) Ebm9 Ab13(#11) | Dbmaj7 |
+  """
+
+test "a bar that's too wide goes on in the next row, with its highlights and its one number" {
+  var desk = Desk.new(wide)
+  rows = desk.chart_rows("Ebm9 Ab13#11\r").filter(row => not row.is_empty())
+  expect rows.map(row => row.join(" ")) == [
+    "Saxophone s… 1 | Cmaj7(#11) C#dim7 Dm7(b5) G7(b9,#11) Em7(b5) A7(b9,b13) Ebm9",
+    "Ab13(#11) |",
+    "2 | Dbmaj7 |",
+  ]
+  expect desk.highlighted("") == "Ebm9 Ab13(#11)"
+}
+
+test "a wide bar can be read whole for every instrument" {
+  var desk = Desk.new(wide)
+  desk.app.instrument = each(Instrument.all)
+  chart = desk.library.tunes[0].chart
+  part = instrument.Part.new(chart, desk.app.instrument)
+  names =
+    chart.bars[0].slots.map(slot => if slot is :chord(chord) { part.name_of(chord) } else { "" })
+  expect desk.chart_rows("Ebm9 Ab13#11\r")
+    .map(row => row.join(" "))
+    .join(" ")
+    .contains("1 | {names.join(" ")} | 2 |")
+  expect desk.highlighted("") == names[6..].join(" ")
+}
