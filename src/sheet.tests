@@ -21,23 +21,44 @@ test "a crowded bar takes the room that it needs" {
   expect lines(chart, 48) == [" 1 | C       | Dm7b5 G7b9 Em7b5 A7b9 |", " 3 | C       | C       |"]
 }
 
-test "every slot is drawn once, in order, and only a lone bar overflows" (columns: u8) {
-  for tune in Library.sample().tunes {
-    var drawn = List<Place>(), written = List<Place>()
-    rows = lay_out(tune.chart, columns, chord => chord.name())
-    for index, row in rows {
-      places =
-        row.pieces.filter_map(piece => if piece.role is :slot(place) { some(place) } else { none })
-      expect places.all(place => row_of(rows, place.bar) == index)
-      expect row.pieces.sum(piece => piece.text.size) <= columns
-        or places.all(place => place.bar == row.first_bar)
-      drawn.append(places)
+// Checks that each slot is drawn once and in order, and that only a lone one overflows its row.
+fn check_layout(chart: Chart, columns: Size) {
+  var drawn = List<Place>(), written = List<Place>(), numbered = List<Text>()
+  rows = lay_out(chart, columns, chord => chord.name())
+  for index, row in rows {
+    places =
+      row.pieces.filter_map(piece => if piece.role is :slot(place) { some(place) } else { none })
+    expect places.all(place => row_of(rows, place.bar) == index)
+    expect row.pieces.sum(piece => unicode.display_width(piece.text)) <= columns or places.size <= 1
+    for piece in row.pieces {
+      if piece.role is :number and not piece.text.is_blank() { numbered.push(piece.text.trim()) }
     }
 
-    for bar, content in tune.chart.bars {
-      for slot in 0..content.slots.size { written.push(Place { bar, slot }) }
-    }
-
-    expect drawn == written
+    // A row's chords are in the bar that was last numbered, or in those that follow it.
+    expect places.first() is none or numbered.last() == "{places[0].bar + 1}"
+    drawn.append(places)
   }
+
+  for bar, content in chart.bars {
+    for slot in 0..content.slots.size { written.push(Place { bar, slot }) }
+  }
+
+  expect drawn == written and Set.of(numbered).size == numbered.size
+}
+
+test "the samples fit any width that each of their chords does" (columns: u8) {
+  for tune in Library.sample().tunes { check_layout(tune.chart, columns) }
+}
+
+test "bars of any length fit any width that each of their chords does" (
+  bars: List<List<u8>>,
+  columns: u8,
+) {
+  words = ["C", "/", "N.C.", "Bb13(b9,#11)/Ab", "F#ø", "EbΔ"]
+  var text = "[Saxophone soli] |: C |1,2,3,4,5,6,7,8. C D E F G :| x9 |9. C"
+  for bar in bars {
+    text.add(" |: C {bar.map(choice => words[choice % words.size]).join(" ")} :| x12")
+  }
+
+  check_layout(tune_of(text).chart, columns)
 }
