@@ -39,6 +39,8 @@
   so that one chart can't use up the memory.
 - A query may be in lower case, but a chart may not. A last word that isn't yet a chord is ignored,
   with a notice. Any other word that isn't a chord empties the list.
+- A bar that's too wide for the window goes on in the next row, broken between chords, with its
+  highlights and its one number. The bar after it begins a new row.
 - The list is in order of title, and shows concert pitch. Links are in order of shared chords, with
   `+ match` first in a tie. Following one makes the shared chords the match.
 - A transposed part takes the easier of two enharmonic keys, and never has E#, B#, Cb, Fb or a double

@@ -12,8 +12,8 @@ const room_after_bars = "| x99".size
 pub type Role = section | number | sign | slot(Place)
 pub data Piece { text: Text, role: Role }
 
-// `first_bar` is the index of the row's first bar.
-pub data Row { first_bar: Size, pieces: List<Piece> }
+// `first` is the first slot that isn't in a row above.
+pub data Row { first: Place, last_bar: Size, pieces: List<Piece> }
 
 // Bars have one width, so that they line up, except where one needs more for its chords.
 pub fn lay_out(chart: Chart, columns: Size, name_of: fn(Chord) -> Text) -> List<Row> {
@@ -28,13 +28,14 @@ pub fn lay_out(chart: Chart, columns: Size, name_of: fn(Chord) -> Text) -> List<
   while at < chart.bars.size {
     first_bar = at
     var used = 0
-    var pieces: List<Piece> = [
+    var pieces = List<Piece>()
+    margin: List<Piece> = [
       Piece { text: unicode.fit(section_names.get(at) else "", name_width), role: :section },
       Piece { text: "{at + 1}".pad_start(number_width) + " ", role: :number },
     ]
     while at < min(chart.bars.size, first_bar + bars_per_row) {
       bar = bar_pieces(chart.bars[at], at, even_width, name_of)
-      used += bar.sum(piece => unicode.display_width(piece.text))
+      used += width_of(bar)
       if at > first_bar and (used > room or section_names.has(at) or ends_row(chart.bars[at - 1])) {
         break
       }
@@ -45,23 +46,52 @@ pub fn lay_out(chart: Chart, columns: Size, name_of: fn(Chord) -> Text) -> List<
 
     count = if chart.bars[at - 1].times is some(times) { " x{times}" } else { "" }
     pieces.push(Piece { text: "|{count}", role: :sign })
-    rows.push(Row { first_bar, pieces })
+    row = Row { first: Place { bar: first_bar, slot: 0 }, last_bar: at - 1, pieces: margin }
+    rows.append(fill(row, pieces, columns))
   }
 
   rows
 }
 
+// Adds bars to a row that has just its margin. A bar that's too wide, and so is alone, goes on in
+// more rows.
+fn fill(take row: Row, bars: [Piece], columns: Size) -> List<Row> {
+  indent = Piece { text: " ".repeat(width_of(row.pieces) + "|".size), role: :sign }
+  last_slot = bars.find_last_where(piece => piece.role is :slot(_)) else panic("a bar has a slot")
+  var used = width_of(row.pieces), rows: List<Row> = [row]
+  for at in 0..=last_slot {
+    // The closing signs stay with the last chord.
+    next = if at == last_slot { bars[at..] } else { bars[at..at + 1] }
+    if at > 0 and used + width_of(next) > columns {
+      above = rows[rows.size - 1]
+      first = if bars[at].role is :slot(place) { place } else { above.first }
+      rows.push(Row { first, last_bar: above.last_bar, pieces: [indent] })
+      used = indent.text.size
+    }
+
+    rows[rows.size - 1].pieces.extend(next)
+    used += width_of(next)
+  }
+
+  rows
+}
+
+fn width_of(pieces: [Piece]) -> Int { pieces.sum(piece => unicode.display_width(piece.text)) }
+
 // A repeat's count is written in the margin.
 fn ends_row(bar: Bar) -> Bool { bar.times is not none }
 
 fn bar_pieces(bar: Bar, index: Size, width: Int, name_of: fn(Chord) -> Text) -> List<Piece> {
-  passes = bar.ending.map(pass => "{pass}").join(",")
-  opening = (if bar.opens_repeat { "|:" } else { "|" })
-    + if passes.is_empty() { "" } else { "{passes}." }
-  closing = if bar.closes_repeat { ":" } else { "" }
+  var pieces: List<Piece> = [Piece { text: if bar.opens_repeat { "|:" } else { "|" }, role: :sign }]
+  for at, pass in bar.ending {
+    pieces.push(Piece {
+      text: "{pass}{if at == bar.ending.size - 1 { "." } else { "," }}",
+      role: :sign,
+    })
+  }
 
-  var pieces: List<Piece> = [Piece { text: opening, role: :sign }]
-  var room = width - opening.size - closing.size
+  closing = if bar.closes_repeat { ":" } else { "" }
+  var room = width - width_of(pieces) - closing.size
   names = bar.slots.map(slot => " " + slot_name(slot, name_of))
   var needed = names.sum(name => unicode.display_width(name)) + 1
   for slot, name in names {
@@ -86,7 +116,7 @@ fn slot_name(slot: Slot, name_of: fn(Chord) -> Text) -> Text {
   }
 }
 
-// Returns the index of the row that has this bar.
-pub fn row_of(rows: [Row], bar: Size) -> Size {
-  rows.partition_point(row => row.first_bar <= bar) - 1
+// Returns the index of the row that has this slot.
+pub fn row_of(rows: [Row], place: Place) -> Size {
+  rows.partition_point(row => (row.first.bar, row.first.slot) <= (place.bar, place.slot)) - 1
 }

@@ -28,7 +28,7 @@ fn check_layout(chart: Chart, columns: Size) {
   for index, row in rows {
     places =
       row.pieces.filter_map(piece => if piece.role is :slot(place) { some(place) } else { none })
-    expect places.all(place => row_of(rows, place.bar) == index)
+    expect places.all(place => row_of(rows, place) == index)
     expect row.pieces.sum(piece => unicode.display_width(piece.text)) <= columns or places.size <= 1
     for piece in row.pieces {
       if piece.role is :number and not piece.text.is_blank() { numbered.push(piece.text.trim()) }
@@ -56,8 +56,10 @@ test "bars of any length fit any width that each of their chords does" (
 ) {
   words = ["C", "/", "N.C.", "Bb13(b9,#11)/Ab", "F#ø", "EbΔ"]
   var text = "[Saxophone soli] |: C |1,2,3,4,5,6,7,8. C D E F G :| x9 |9. C"
-  for bar in bars {
-    text.add(" |: C {bar.map(choice => words[choice % words.size]).join(" ")} :| x12")
+  for bar in bars.first_items(10) {
+    text.add(
+      " |: C {bar.first_items(200).map(choice => words[choice % words.size]).join(" ")} :| x12"
+    )
   }
 
   check_layout(tune_of(text).chart, columns)

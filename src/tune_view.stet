@@ -101,8 +101,8 @@ fn chart_rows(edit visit: Visit, tune: Tune, part: Part, columns: Size, height: 
   }
 
   if page == rows.size { return }
-  end = rows.get(top + page)?.first_bar else tune.chart.bars.size
-  shown = "Bars {rows[top].first_bar + 1}-{end} of {tune.chart.bars.size}"
+  end = rows[top + page - 1].last_bar + 1
+  shown = "Bars {rows[top].first.bar + 1}-{end} of {tune.chart.bars.size}"
   if height > 1 {
     ui.label("{shown}. Page Up and Page Down scroll.", style: ui.theme().muted)
   }
@@ -123,9 +123,9 @@ fn places(visit: Visit, tune: Tune, stretch: Stretch?) -> List<Place> {
   tune.places_of(stretch else return [], visit.detail)
 }
 
-// Centers the match on the page if it fits, and otherwise starts with its first bar.
+// Centers the match on the page if it fits, and otherwise starts with its first row.
 fn top_row_for(rows: [Row], matched: [Place], page: Size) -> Size {
-  used = matched.map(place => sheet.row_of(rows, place.bar))
+  used = matched.map(place => sheet.row_of(rows, place))
   (some(highest), some(lowest)) = (used.min(), used.max()) else return 0
   spare = page - (lowest - highest + 1)
   if spare < 0 { used[0] } else { max(highest - spare / 2, 0) }

@@ -314,3 +314,9 @@ test "a wide bar can be read whole for every instrument" {
     .contains("1 | {names.join(" ")} | 2 |")
   expect desk.highlighted("") == names[6..].join(" ")
 }
+
+test "a bar that fills several pages opens at the match" {
+  var desk = Desk.new("Title: Long\n| {"C D ".repeat(300)} Fm7 Bb7 {"C D ".repeat(300)} | E |")
+  expect desk.highlighted("Dm7 G7\r") == "Fm7 Bb7"
+  expect desk.press("").any(line => line.contains("Bars 1-1 of 2."))
+}
