@@ -320,3 +320,37 @@ test "a bar that fills several pages opens at the match" {
   expect desk.highlighted("Dm7 G7\r") == "Fm7 Bb7"
   expect desk.press("").any(line => line.contains("Bars 1-1 of 2."))
 }
+
+fn Desk.of_samples(size: (Int, Int)) -> Desk {
+  library = Library.sample()
+  Desk { library, app: App.new(library), session: ui.Session.new(size) }
+}
+
+const too_small = "The window is too small."
+
+test "a window that's too small says so, follows no link, and has the tune again once enlarged" {
+  var desk = Desk.of_samples(each((60, 6), (60, 10)))
+  expect desk.press("dm7 g7 cmaj7\t\r").has(too_small)
+  expect not desk.press("\r").any(line => line.contains("follow"))
+  desk.session.resize((80, 24))
+  screen = desk.press("")
+  expect screen[0].starts_with("After You've Gone")
+    and screen[1] == "Match 1 of 2, in bars 15-16, 1-2"
+  expect ui.highlighted_text(desk.frame()).contains("Avalon")
+  expect desk.press("{down}\r")[0].starts_with("Ain't Misbehavin' after After You've Gone")
+}
+
+test "Escape and Ctrl-Q work in a window that's too small" {
+  var desk = Desk.of_samples((60, 6))
+  expect desk.press("dm7 g7 cmaj7\t\r").has(too_small)
+  expect not desk.press(escape).has(too_small) and desk.app.trail.is_empty()
+  expect desk.press("\r").has(too_small)
+  _ = desk.press("\x11")
+  expect desk.session.has_quit()
+}
+
+test "a short window has a row of the chart and a link" {
+  var desk = Desk.of_samples((80, each(12, 16)))
+  expect desk.highlighted("dm7 g7 cmaj7\t\r").contains("Fm7 Bb7")
+  expect desk.press("").any(line => line.contains("Avalon 3 chords"))
+}
