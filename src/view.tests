@@ -354,3 +354,70 @@ test "a short window has a row of the chart and a link" {
   expect desk.highlighted("dm7 g7 cmaj7\t\r").contains("Fm7 Bb7")
   expect desk.press("").any(line => line.contains("Avalon 3 chords"))
 }
+
+// Nine columns are the fewest that can say "too small".
+type Columns = Int where 9 <= it <= 90
+type Rows = Int where 1 <= it <= 20
+
+data Opened {
+  section: u8,
+  bar_lengths: [u8; 3],
+  instrument: Instrument,
+  has_query: Bool,
+  has_link: Bool,
+  is_cut_short: Bool,
+}
+
+// Opens a tune whose chords all differ, in a large window.
+fn Opened.desk(self) -> Desk {
+  section = ["", "[A]", "[Saxophone soli]", "[A\tB\tC]", "[間奏 \x07\x07]"][@section % 5]
+  var text = "Title: Alpha\n{section} |: Dm7 | G7 C6 |1,2,3,4.", count = 0
+  for index, length in @bar_lengths {
+    for _ in 0..=length % 12 {
+      root = "C Db D Eb E F Gb G Ab A Bb B".words().list()[count % 12]
+      text.add(" {root}{["13(b9,#11)/F", "ø", "m(maj7)"][count / 12]}")
+      count += 1
+    }
+
+    text.add([" :| x5 |5.", " |", " |"][index])
+  }
+
+  if @is_cut_short { text.add("\nSolos here") }
+  if @has_link { text.add("\nTitle: Bee\n| G7 | C6 |") }
+  var desk = Desk.new(text)
+  desk.app.instrument = @instrument
+  _ = desk.press(if @has_query { "Dm7\r" } else { "\r" })
+  desk
+}
+
+test "in any window, every chord and a link can be seen, or it says that it's too small" (
+  opened: Opened,
+  columns: Columns,
+  rows: Rows,
+) {
+  var desk = opened.desk()
+  desk.session.resize((columns, rows))
+  screen = desk.press("")
+  if screen.join(" ").lower_ascii().contains("too small") {
+    expect columns < 80 or rows < 16
+    _ = desk.press("\r")
+    expect desk.app.trail.size == 1
+    return
+  }
+
+  expect (desk.highlighted("") == "") != opened.has_query
+  expect screen.any(line => line.contains("Bee ")) == (opened.has_query and opened.has_link)
+  var seen = Set<Text>(), page = desk.chart_rows(page_up.repeat(5))
+  loop {
+    for row in page { seen.extend(row) }
+    next = desk.chart_rows(page_down)
+    if next == page { break }
+    page = next
+  }
+
+  chart = desk.library.tunes[0].chart
+  part = instrument.Part.new(chart, opened.instrument)
+  for slot in chart.bars.flat_map(bar => bar.slots) {
+    expect slot is :chord(chord) and seen.has(part.name_of(chord))
+  }
+}
