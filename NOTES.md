@@ -13,6 +13,7 @@
 5. Sharp and flat spellings of one pitch match each other.
 6. A player who reads the transposed chords sounds the same chords as the rest of the band.
 7. A chart that can't be read is named, with its line, and never costs me the other charts.
+8. I can see every chord of an opened tune by scrolling, or I'm told that the window is too small.
 
 ## Other rules
 - A linked tune needn't have the searched chords. It's listed if it has at least the next two
@@ -41,6 +42,9 @@
   with a notice. Any other word that isn't a chord empties the list.
 - A bar that's too wide for the window goes on in the next row, broken between chords, with its
   highlights and its one number. The bar after it begins a new row.
+- A window is too small for a tune if it has no row for the chart, if a chord is too wide for a row,
+  or if there are links and it has no row for one or fewer than 40 columns. Enter then follows
+  nothing, and the other keys still work.
 - The list is in order of title, and shows concert pitch. Links are in order of shared chords, with
   `+ match` first in a tie. Following one makes the shared chords the match.
 - A transposed part takes the easier of two enharmonic keys, and never has E#, B#, Cb, Fb or a double

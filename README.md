@@ -36,6 +36,9 @@ Enter to go on to a tune that continues the same way.
 A link says how many of the next chords the other tune shares, and how many semitones higher or
 lower it has them. `+ match` means that it arrives there by the matched chords too.
 
+If the window has no room for a row of the chart, and a link where there are any, it says that it's
+too small until you enlarge it. 80 by 16 is large enough.
+
 ## Writing a chart
 Charts are UTF-8 text, in concert pitch. A file may hold many, and each begins with its title.
 

@@ -16,7 +16,13 @@ const columns = [
   ui.TableColumn { title: "Semitones", width: :fixed(9) },
 ]
 
-pub fn show(edit visit: Visit, library: Library, part: Part) {
+// In a narrower window, the fixed columns leave a link's title fewer than four characters.
+pub const least_columns = 40
+
+// The panel's two borders, the shared chords, the column titles and one link.
+const least_rows = 5
+
+pub fn show(edit visit: Visit, library: Library, part: Part, window_rows: Size) {
   matched = visit.stretch() else return
   tune = library.tunes[visit.tune]
   title = "Tunes that share the chords that follow"
@@ -30,7 +36,7 @@ pub fn show(edit visit: Visit, library: Library, part: Part) {
     return ui.panel(title, () => ui.label(reason))
   }
 
-  ui.panel(title, height: :percent(38), () => {
+  ui.panel(title, height: :fixed(max(window_rows * 38 / 100, least_rows)), () => {
     beats = tune.beats_of(shared, visit.detail)
     ui.label(excerpt.chord_names(tune, beats, chord => part.name_of(chord)), style: Style {
       ..shared_style,

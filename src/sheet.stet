@@ -1,4 +1,5 @@
 // Lays a chart out in rows of bars, as a copyist would.
+import printf
 import unicode
 import ./chart { Bar, Chart, Slot }
 import ./chord { Chord }
@@ -17,8 +18,8 @@ pub data Row { first: Place, last_bar: Size, pieces: List<Piece> }
 
 // Bars have one width, so that they line up, except where one needs more for its chords.
 pub fn lay_out(chart: Chart, columns: Size, name_of: fn(Chord) -> Text) -> List<Row> {
-  section_names = Map.of(chart.sections, section => (section.first_bar, section.name))
-  longest_name = chart.sections.map(section => unicode.display_width(section.name)).max() else 0
+  section_names = Map.of(chart.sections, section => (section.first_bar, printable(section.name)))
+  longest_name = section_names.map((_, name) => unicode.display_width(name)).max() else 0
   name_width = min(longest_name, widest_section_name)
   number_width = "{chart.bars.size}".size + 1
   room = columns - name_width - number_width - 1 - room_after_bars
@@ -76,7 +77,13 @@ fn fill(take row: Row, bars: [Piece], columns: Size) -> List<Row> {
   rows
 }
 
+// A row is wider than the window only if one of its chords or signs can't fit.
+pub fn Row.width(self) -> Int { width_of(@pieces) }
+
 fn width_of(pieces: [Piece]) -> Int { pieces.sum(piece => unicode.display_width(piece.text)) }
+
+// The screen draws a tab or a control character wider than it measures, which would cut off a row.
+fn printable(name: Str) -> Text { printf.replace_control_chars(name.replace("\t", " ")) }
 
 // A repeat's count is written in the margin.
 fn ends_row(bar: Bar) -> Bool { bar.times is not none }

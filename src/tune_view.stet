@@ -13,7 +13,7 @@ import ./visit { Visit }
 // Reverse video also shows on a terminal with no colors.
 const match_style = Style { color: :yellow, bold: true, reverse: true }
 
-pub fn show(edit app: App, library: Library) {
+pub fn show(edit app: App, library: Library, window_columns: Size, window_rows: Size) {
   earlier_titles =
     app.trail[..app.trail.size - 1].map(visit => library.tunes[visit.tune].chart.title)
   edit visit = app.trail[app.trail.size - 1]
@@ -26,23 +26,47 @@ pub fn show(edit app: App, library: Library) {
   }
 
   match_lines(visit, tune, part)
+
+  // The chart gets the rows that are left over, so if it has one, the links have all of theirs.
+  var has_room = false
   ui.panel(chart_title(tune, part), height: :fill, () => {
-    ui.with_size((columns, rows) => chart_rows(edit visit, tune, part, columns, rows))
+    ui.with_size((columns, height) => {
+      rows = sheet.lay_out(tune.chart, columns, chord => part.name_of(chord))
+      has_room = height > 0
+        and rows.all(row => row.width() <= columns)
+        and (visit.links.is_empty() or window_columns >= links_view.least_columns)
+      if has_room { chart_rows(edit visit, tune, rows, height) }
+    })
   })
 
-  links_view.show(edit visit, library, part)
+  links_view.show(edit visit, library, part, window_rows)
+  if not has_room { too_small(window_columns, window_rows) }
 
   if visit.matches.size > 1 {
     if ui.is_pressed(:left) { visit.move_by(library, -1) }
     if ui.is_pressed(:right, help: "next match") { visit.move_by(library, 1) }
   }
 
-  if not visit.links.is_empty() and ui.is_pressed(:enter, help: "follow") {
+  // Enter stays in the help, whose rows would otherwise come and go, and the chart's room with
+  // them.
+  if not visit.links.is_empty() and ui.is_pressed(:enter, help: "follow") and has_room {
     app.follow_link(library)
   }
 
   if ui.is_pressed(:char('i'), help: "instrument") { app.dialog = :instruments }
   if ui.is_pressed(:escape, help: "back") { app.go_back() }
+}
+
+// This covers the tune, which is still laid out below it, to find when there's room again.
+fn too_small(columns: Size, rows: Size) {
+  sentence = "The window is too small."
+  message = if sentence.size <= columns { sentence } else { "Too small" }
+  ui.overlay(:top_left, width: :fill, height: :fill, () => {
+    ui.text(message, style: Style { color: :yellow })
+    if rows > 1 {
+      ui.text("Enlarge it, or press Escape to go back.", style: ui.theme().muted)
+    }
+  })
 }
 
 fn heading(tune: Tune, earlier_titles: [Text]) {
@@ -81,8 +105,7 @@ fn match_lines(visit: Visit, tune: Tune, part: Part) {
   })
 }
 
-fn chart_rows(edit visit: Visit, tune: Tune, part: Part, columns: Size, height: Size) {
-  rows = sheet.lay_out(tune.chart, columns, chord => part.name_of(chord))
+fn chart_rows(edit visit: Visit, tune: Tune, rows: [Row], height: Size) {
   matched = places(visit, tune, visit.stretch())
   page = if rows.size <= height { rows.size } else { max(height - 1, 1) }
   top = min(visit.top_row else top_row_for(rows, matched, page), rows.size - page)

@@ -8,14 +8,17 @@ import ./search_view
 import ./tune_view
 
 pub fn show(edit app: App, library: Library) {
-  if app.trail.is_empty() {
-    search_view.show(edit app, library)
-  } else {
-    tune_view.show(edit app, library)
-  }
+  ui.with_size((columns, rows) => {
+    if app.trail.is_empty() {
+      search_view.show(edit app, library)
+    } else {
+      tune_view.show(edit app, library, columns, rows)
+    }
 
-  if ui.is_pressed(:char('q'), mods: :ctrl, help: "quit") { ui.quit() }
-  ui.key_help()
+    if ui.is_pressed(:char('q'), mods: :ctrl, help: "quit") { ui.quit() }
+    ui.key_help()
+  })
+
   if app.dialog is some(dialog) {
     match dialog {
       :problems => problems_dialog(edit app, library)
