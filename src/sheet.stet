@@ -13,8 +13,9 @@ const room_after_bars = "| x99".size
 pub type Role = section | number | sign | slot(Place)
 pub data Piece { text: Text, role: Role }
 
-// `first` is the first slot that isn't in a row above.
-pub data Row { first: Place, last_bar: Size, pieces: List<Piece> }
+// `first` is the first slot that isn't in a row above. A row is wider than the window only if a
+// chord or a sign can't fit by itself.
+pub data Row { first: Place, last_bar: Size, pieces: List<Piece>, width: Int }
 
 // Bars have one width, so that they line up, except where one needs more for its chords.
 pub fn lay_out(chart: Chart, columns: Size, name_of: fn(Chord) -> Text) -> List<Row> {
@@ -47,7 +48,8 @@ pub fn lay_out(chart: Chart, columns: Size, name_of: fn(Chord) -> Text) -> List<
 
     count = if chart.bars[at - 1].times is some(times) { " x{times}" } else { "" }
     pieces.push(Piece { text: "|{count}", role: :sign })
-    row = Row { first: Place { bar: first_bar, slot: 0 }, last_bar: at - 1, pieces: margin }
+    first = Place { bar: first_bar, slot: 0 }
+    row = Row { first, last_bar: at - 1, width: width_of(margin), pieces: margin }
     rows.append(fill(row, pieces, columns))
   }
 
@@ -56,29 +58,28 @@ pub fn lay_out(chart: Chart, columns: Size, name_of: fn(Chord) -> Text) -> List<
 
 // Adds bars to a row that has just its margin. A bar that's too wide, and so is alone, goes on in
 // more rows.
-fn fill(take row: Row, bars: [Piece], columns: Size) -> List<Row> {
-  indent = Piece { text: " ".repeat(width_of(row.pieces) + "|".size), role: :sign }
+fn fill(take margin: Row, bars: [Piece], columns: Size) -> List<Row> {
   last_slot = bars.find_last_where(piece => piece.role is :slot(_)) else panic("a bar has a slot")
-  var used = width_of(row.pieces), rows: List<Row> = [row]
+  indent = margin.width + "|".size
+  var rows = List<Row>(), row = margin
   for at in 0..=last_slot {
     // The closing signs stay with the last chord.
     next = if at == last_slot { bars[at..] } else { bars[at..at + 1] }
-    if at > 0 and used + width_of(next) > columns {
-      above = rows[rows.size - 1]
-      first = if bars[at].role is :slot(place) { place } else { above.first }
-      rows.push(Row { first, last_bar: above.last_bar, pieces: [indent] })
-      used = indent.text.size
+    width = width_of(next)
+    if at > 0 and row.width + width > columns {
+      first = if bars[at].role is :slot(place) { place } else { row.first }
+      blank = Piece { text: " ".repeat(indent), role: :sign }
+      below = Row { first, last_bar: row.last_bar, pieces: [blank], width: indent }
+      rows.push(replace(edit row, below))
     }
 
-    rows[rows.size - 1].pieces.extend(next)
-    used += width_of(next)
+    row.pieces.extend(next)
+    row.width += width
   }
 
+  rows.push(row)
   rows
 }
-
-// A row is wider than the window only if one of its chords or signs can't fit.
-pub fn Row.width(self) -> Int { width_of(@pieces) }
 
 fn width_of(pieces: [Piece]) -> Int { pieces.sum(piece => unicode.display_width(piece.text)) }
 

@@ -29,7 +29,8 @@ fn check_layout(chart: Chart, columns: Size) {
     places =
       row.pieces.filter_map(piece => if piece.role is :slot(place) { some(place) } else { none })
     expect places.all(place => row_of(rows, place) == index)
-    expect row.pieces.sum(piece => unicode.display_width(piece.text)) <= columns or places.size <= 1
+    expect row.width == row.pieces.sum(piece => unicode.display_width(piece.text))
+    expect row.width <= columns or places.size <= 1
     for piece in row.pieces {
       if piece.role is :number and not piece.text.is_blank() { numbered.push(piece.text.trim()) }
     }

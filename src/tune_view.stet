@@ -33,7 +33,7 @@ pub fn show(edit app: App, library: Library, window_columns: Size, window_rows: 
     ui.with_size((columns, height) => {
       rows = sheet.lay_out(tune.chart, columns, chord => part.name_of(chord))
       has_room = height > 0
-        and rows.all(row => row.width() <= columns)
+        and rows.all(row => row.width <= columns)
         and (visit.links.is_empty() or window_columns >= links_view.least_columns)
       if has_room { chart_rows(edit visit, tune, rows, height) }
     })
