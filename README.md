@@ -108,4 +108,5 @@ keeping its neighbors, loading files, a part's key if the chart gives none, writ
 and chord names, following a link, and all that's on the screen. Playing order, matches, bar numbers,
 links and the screen's highlights are compared with plain models, on generated charts that have
 forms, repeats, shared endings, `/`, `%`, N.C. and bass notes. Transposed names are read back, on
-every root and for every instrument. The built program is run on 5,000 tunes.
+every root and for every instrument. Generated tunes are scrolled through in windows of many sizes,
+to see every chord. The built program is run on 5,000 tunes, and on a folder that has links.
