@@ -1,9 +1,7 @@
 # Notes
 
 ## Open questions
-- **Whose is a heading at a chart's foot, when the next title is missing?** It has bars above and
-  below it, so we assume that it ends the chart, even if a second `Key:` comes after it. The chart
-  loads with its warning, and without that heading, which may have been its `Form`.
+None.
 
 ## Rules that must always hold
 1. Typing my chords in another key finds the same tunes, at the same bars.
@@ -14,13 +12,19 @@
 6. A player who reads the transposed chords sounds the same chords as the rest of the band.
 7. A chart that can't be read is named, with its line, and never costs me the other charts.
 8. I can see every chord of an opened tune by scrolling, or I'm told that the window is too small.
+9. In a medley, each tune comes in on the root that the tune before it would have played next,
+   however many I join, and for any instrument.
+10. A saved medley loads with no problem or warning, and plays just the bars and chords that I was
+    shown in concert pitch.
+11. Saving never changes a file that's already there.
 
 ## Other rules
 - A linked tune needn't have the searched chords. It's listed if it has at least the next two
   chords, or the searched chords and the next one.
 - A simpler form is the chord's family, so C6, Cmaj7 and C are one chord, as are Cm7 and Cm, but C7
   isn't C.
-- A tune's last bar doesn't lead back to its first, unless the chart says so.
+- A tune's last bar doesn't lead back to its first, unless the chart says so. Only a medley goes on
+  from the top, when a tune is left at a chord that comes before the one where it began.
 - Exact chords match if they have the same tones and bass, so C-7 is Cm7, but C7#5 isn't C7b13.
   A sharp ninth doesn't make a chord minor, so C7(no3,#9) isn't Cm7.
 - A sharp or a flat right after a letter belongs to the root, so C#5 is on C sharp. For that reason,
@@ -68,3 +72,22 @@
   those below, ends its chart. The rest is reported at that line, and takes with it a section's name
   or a `|:` that has no bar yet. The bars above are refused if they can't be played alone, as when a
   repeat is still open, or their `Form` names a section that was cut off.
+- That goes for a heading at a chart's foot too, when the next title is missing, even if a second
+  `Key:` follows. The chart loads with its warning and without that heading, which may be its `Form`.
+- `.` and `,` slide the match by one chord in playing order, past any place that has N.C. With no
+  further place, nothing changes. With no match, either takes the first chord that isn't N.C.
+- A medley's first tune begins at its top, and each later one at the place that its link named,
+  wherever the match has moved since. Each is left at the end of its match, and the last at its end.
+- A bar that's entered or left midway is one bar of the medley, and isn't joined to the next tune's.
+- A medley writes out each `%`, and a `/` that begins a bar. Any other `/` stays.
+- A medley's tune keeps its chart's spelling only if it's unmoved and in concert pitch. Otherwise
+  it's spelled as a part would be, from its whole chart. Its key is shown as the instrument reads it,
+  and its semitones are those that the band is moved by.
+- `+` and `-` move the whole medley, until I'm back in the list. A tune's own screen isn't moved.
+- A medley of more than 100,000 chords is neither shown nor saved. As in a tune, held chords and
+  N.C. count.
+- A medley is saved in concert pitch, as `medley-N.chart` in the working folder. N is the lowest
+  number that no file, folder or link has. Its sections are named 1, 2 and so on. It joins the
+  library only when the program is next given it.
+- If saving fails, I'm told why, no partial file is left, and I keep the medley. `w` also works in a
+  window that's too small.
