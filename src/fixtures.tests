@@ -11,3 +11,18 @@ pub fn tune_of(bars: Str) -> Tune {
 pub fn pattern_of(symbols: Str, detail: Detail = :exact) -> List<Sound> {
   Progression.new(symbols.words().map(symbol => chord.parse(symbol)?.harmony()), detail).changes
 }
+
+// Three tunes that link to each other.
+pub const three_tunes = """
+  Title: One
+  Key: C
+  | C6 | Am7 | Dm7 | G7 | Em7 | A7 | Dm7 G7 | C6 |
+
+  Title: Two
+  Key: F
+  |: F6 | Gm7 | C7 |1. Am7b5 | D7 :|2. Bbmaj7 | Eb9 | F6 |
+
+  Title: Three
+  Key: Em
+  | Em7 | B7 | Am7 Cmaj7 | F9 | % | Em6 |
+  """

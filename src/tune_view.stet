@@ -42,10 +42,21 @@ pub fn show(edit app: App, library: Library, window_columns: Size, window_rows: 
   links_view.show(edit visit, library, part, window_rows)
   if not has_room { too_small(window_columns, window_rows) }
 
+  // A short window has no second row to spare for the help, which these words fit in 80 columns.
+  (next_help, instrument_help) = if window_rows < 16 {
+    ("next", "part")
+  } else {
+    ("next match", "instrument")
+  }
+
   if visit.matches.size > 1 {
     if ui.is_pressed(:left) { visit.move_by(library, -1) }
-    if ui.is_pressed(:right, help: "next match") { visit.move_by(library, 1) }
+    if ui.is_pressed(:right, help: next_help) { visit.move_by(library, 1) }
   }
+
+  // The help gives these two together, as ", . slide".
+  if ui.is_pressed(:char(','), help: ". slide") { visit.slide_match(library, :earlier) }
+  if ui.is_pressed(:char('.')) { visit.slide_match(library, :later) }
 
   // Enter stays in the help, whose rows would otherwise come and go, and the chart's room with
   // them.
@@ -53,7 +64,7 @@ pub fn show(edit app: App, library: Library, window_columns: Size, window_rows: 
     app.follow_link(library)
   }
 
-  if ui.is_pressed(:char('i'), help: "instrument") { app.dialog = :instruments }
+  if ui.is_pressed(:char('i'), help: instrument_help) { app.dialog = :instruments }
   if ui.is_pressed(:escape, help: "back") { app.go_back() }
 }
 

@@ -2,6 +2,7 @@
 import random
 import extra/tui { Frame }
 import ./arranger { arrange }
+import ./fixtures { three_tunes }
 import ./library { ChartFile }
 import ./model
 
@@ -420,4 +421,59 @@ test "in any window, every chord and a link can be seen, or it says that it's to
   for slot in chart.bars.flat_map(bar => bar.slots) {
     expect slot is :chord(chord) and seen.has(part.name_of(chord))
   }
+}
+
+test "a full stop slides the match later, and a comma earlier, as far as the tune goes" {
+  var desk = Desk.new(three_tunes)
+  expect desk.press("Dm7 G7\r")[1] == "Match 1 of 3, in bars 3-4"
+  expect desk.press(".")[1] == "Match 1 of 1, in bars 4-5"
+  for bars in ["3-4", "2-3", "1-2"] { expect desk.press(",")[1].ends_with("in bars {bars}") }
+  at_top = desk.press("")
+  expect desk.press(",") == at_top
+  expect desk.press(".".repeat(20))[1].ends_with("in bars 7-8")
+  expect desk.press(escape).any(line => line.contains("Dm7 G7")) and desk.app.typed == "Dm7 G7"
+}
+
+test "the chords that were slid to are the match, for the links and for Left and Right" {
+  var desk = Desk.new(three_tunes)
+  _ = desk.press("C6 Am7\r")
+  screen = desk.press("..")
+  expect screen[1] == "Match 1 of 3, in bars 3-4"
+  expect screen.any(line => line.contains("Two 2 chords 2-3 (1st time) up 3"))
+  expect desk.highlighted(right) == "Em7 A7"
+}
+
+test "a match slides past N.C., and keeps its number of chords" {
+  var desk = Desk.new("Title: Alpha\n| C6 | F7 | N.C. | G7 | % | C6 |")
+  expect desk.press("C6 F7\r.")[1].ends_with("in bars 4-6")
+  expect desk.press(",")[1].ends_with("in bars 1-2")
+}
+
+test "in a tune opened with no chords, either key first takes the first chord" {
+  var desk = Desk.new("Title: Alpha\n| C6 | F7 | N.C. | G7 | % | C6 |")
+  expect desk.press("\r{each(".", ",")}")[1].ends_with("in bar 1")
+  expect desk.press(".")[1].ends_with("in bar 2")
+  expect desk.press(".")[1].ends_with("in bars 4-5")
+}
+
+test "N.C. is never the first chord" {
+  var desk = Desk.new("Title: Alpha\n| N.C. | C6 |\nTitle: Beta\n| N.C. |")
+  expect desk.highlighted("\r,") == "C6"
+  _ = desk.press(escape)
+  expect desk.highlighted("{down}\r.") == ""
+}
+
+test "a simplified match slides by simplified chords" {
+  var desk = Desk.new("Title: Alpha\n| C6 | Cmaj7 | Dm9 | G7sus G13 | C |")
+  expect desk.highlighted("C Dm\t\r.") == "Dm9 G7sus G13"
+}
+
+test "a match that can't slide keeps the link that was chosen" {
+  var desk = Desk.new("Title: Along\n| Cdim | Dm7 | G7 |\n{charts}")
+  expect desk.highlighted("Cdim\r{down},\r") == "Am7 D7"
+}
+
+test "the help in a tune gives the keys that slide" {
+  var desk = Desk.of_samples((80, each(12, 24)))
+  expect desk.press("dm7 g7 cmaj7\t\r").any(line => line.contains(", . slide"))
 }

@@ -3,12 +3,13 @@ import ./chord { Detail }
 import ./library { Library }
 import ./links { Link }
 import ./progression { Sound }
+import ./slide { Direction }
 import ./tune { Stretch }
 
 pub type Visit {
   pub readonly tune: Size,
   pub readonly detail: Detail,
-  // This is empty if the tune was opened with no chords typed.
+  // This is empty if the tune was opened with no chords typed, until the match is slid.
   pub readonly matches: List<Stretch>,
   pub readonly current: Size = 0,
   pub readonly links: List<Link> = [],
@@ -26,12 +27,28 @@ pub fn Visit.new(library: Library, tune: Size, pattern: [Sound], detail: Detail)
 // Opens the selected link's tune, in which the shared chords become the match.
 pub fn Visit.follow_link(self, library: Library) -> Visit? {
   link = try @links.get(@selected_link)
-  tune = library.tunes[link.tune]
-  shared = link.sharing.stretch()
-  matches = tune.find(tune.changes(@detail)[shared.first..shared.end], @detail)
-  var next = Visit { tune: link.tune, detail: @detail, matches }
-  next.go_to(library, next.matches.find(shared) else panic("a run of chords matches itself"))
+  var next = Visit { tune: link.tune, detail: @detail, matches: [] }
+  next.make_match(library, link.sharing.stretch())
   next
+}
+
+// Slides the match by one chord, if it can go further. With no match, it takes the first chord.
+pub fn Visit.slide_match(edit self, library: Library, direction: Direction) {
+  line = library.tunes[@tune].changes(@detail)
+  place = if @stretch() is some(from) {
+    slide.next_place(line, from, direction)
+  } else {
+    slide.first_chord(line)
+  }
+
+  @make_match(library, place else return)
+}
+
+// The other matches become the tune's other places with these chords.
+fn Visit.make_match(edit self, library: Library, stretch: Stretch) {
+  tune = library.tunes[@tune]
+  @matches = tune.find(tune.changes(@detail)[stretch.first..stretch.end], @detail)
+  @go_to(library, @matches.find(stretch) else panic("a run of chords matches itself"))
 }
 
 pub fn Visit.stretch(self) -> Stretch? { @matches.get(@current) }
