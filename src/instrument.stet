@@ -27,27 +27,28 @@ const middle_note = 2
 const flattest_note = -6
 const sharpest_note = 10
 
-// How one tune is written for one instrument: each note moves `shift` along the line of fifths.
-pub type Part { pub readonly instrument: Instrument, shift: Int }
-  claim -36 < @shift < 36 and pitch_of(@shift * 7 + @instrument.sounds) == 0
+// How one tune is written for one instrument, if the band plays it `moved` semitones higher than
+// its chart. Each note goes `shift` along the line of fifths.
+pub type Part { pub readonly instrument: Instrument, pub readonly moved: Pitch, shift: Int }
+  claim -36 < @shift < 36 and pitch_of(@shift * 7 + @instrument.sounds) == @moved
 
 // Any key can be written with sharps or with flats. This chooses once for the whole tune, and takes
 // the shorter key signature, so that it's in Db and not in C#. Between F# and Gb, or if the key
 // isn't known, it takes whichever keeps the roots nearer to the natural notes.
-pub fn Part.new(chart: Chart, instrument: Instrument) -> Part {
-  claim result.instrument == instrument
+pub fn Part.new(chart: Chart, instrument: Instrument, moved: Pitch = 0) -> Part {
+  claim result.instrument == instrument and result.moved == moved
 
   // No other spelling of the part's key has fewer sharps or flats.
-  claim if instrument is not :concert and chart.key is some(key) {
+  claim if (instrument is not :concert or moved != 0) and chart.key is some(key) {
     every root: Note {
       root.pitch() != result.write(key).root.pitch()
         or signature(result.write(key)).abs() <= signature(Chord { ..key, root }).abs()
     }
   }
 
-  if instrument is :concert { return Part { instrument, shift: 0 } }
+  if instrument is :concert and moved == 0 { return Part { instrument, moved, shift: 0 } }
   concert = concert_signature(chart)
-  sharps = ((concert else 0) - 7 * instrument.sounds).floor_mod(12)
+  sharps = ((concert else 0) + 7 * (moved - instrument.sounds)).floor_mod(12)
   sharpward = sharps - (concert else 0)
   flatward = sharpward - 12
   is_sharpward = if concert is none or sharps == 6 {
@@ -56,7 +57,7 @@ pub fn Part.new(chart: Chart, instrument: Instrument) -> Part {
     sharps < 6
   }
 
-  Part { instrument, shift: if is_sharpward { sharpward } else { flatward } }
+  Part { instrument, moved, shift: if is_sharpward { sharpward } else { flatward } }
 }
 
 // The number of sharps in a key's signature, which is negative for flats.
@@ -88,20 +89,20 @@ pub spec fn is_easy_to_read(note: Note) -> Bool {
 }
 
 pub fn Part.write(self, chord: Chord) -> Chord {
-  // The player sounds the chord that's in the chart, with the same bass.
-  claim result.harmony().up(@instrument.sounds) == chord.harmony()
+  // The player sounds the chord that's in the chart, with the same bass, as the band moves it.
+  claim result.harmony().up(@instrument.sounds) == chord.harmony().up(@moved)
   claim result.suffix == chord.suffix
-  claim if @instrument is :concert { result == chord }
-  claim if @instrument is not :concert {
+  claim if @instrument is :concert and @moved == 0 { result == chord }
+  claim if @instrument is not :concert or @moved != 0 {
     is_easy_to_read(result.root) and is_easy_to_read(result.bass else result.root)
   }
 
-  if @instrument is :concert { return chord }
+  if @instrument is :concert and @moved == 0 { return chord }
   Chord { ..chord, root: @write_note(chord.root), bass: chord.bass.map(bass => @write_note(bass)) }
 }
 
 fn Part.write_note(self, concert: Note) -> Note {
-  claim pitch_of(result.pitch() + @instrument.sounds) == concert.pitch()
+  claim pitch_of(result.pitch() + @instrument.sounds) == pitch_of(concert.pitch() + @moved)
   claim is_easy_to_read(result)
 
   // Twelve fifths come back to the same pitch.

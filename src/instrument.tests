@@ -1,7 +1,7 @@
 import ./fixtures { tune_of }
 
-fn written(symbols: Str, instrument: Instrument, headings: Str = "") -> Text {
-  part = Part.new(tune_of("{headings}\n| {symbols} |").chart, instrument)
+fn written(symbols: Str, instrument: Instrument, headings: Str = "", moved: Pitch = 0) -> Text {
+  part = Part.new(tune_of("{headings}\n| {symbols} |").chart, instrument, moved)
   symbols.words()
     .map(symbol => part.name_of(chord.parse(symbol) else panic("not a chord")))
     .join(" ")
@@ -69,4 +69,19 @@ test "a player who reads the name of any transposed chord sounds the chord in th
       expect as_read.harmony().up(part.instrument.sounds) == concert.harmony()
     }
   }
+}
+
+expect written("C6 Am7 Dm7 G7/B", :concert, "Key: C", moved: 1) == "Db6 Bbm7 Ebm7 Ab7/C"
+expect written("Gm7 C7 Am7b5", :b_flat, "Key: F", moved: 9) == "F#m7 B7 G#m7b5"
+
+test "a moved tune is spelled as the part that's as far from the chart" {
+  instrument = each(Instrument.all[1..])
+  heading = each("", "Key: E", "Key: C#", "Key: Abm")
+  symbols = "E G#7 Cb7/Eb F#m7 Bb7 E"
+  expect written(symbols, :concert, heading, moved: pitch_of(-instrument.sounds))
+    == written(symbols, instrument, heading)
+}
+
+test "a moved tune is respelled even where the instrument reads it at the chart's pitch" {
+  expect written("C# E#m7", :b_flat, "Key: C#", moved: 10) == "Db Fm7"
 }
