@@ -9,6 +9,8 @@ import ./tune { Stretch }
 pub type Visit {
   pub readonly tune: Size,
   pub readonly detail: Detail,
+  // The change where a medley comes in, which is the first that the link to this tune shared.
+  pub readonly entry: Size = 0,
   // This is empty if the tune was opened with no chords typed, until the match is slid.
   pub readonly matches: List<Stretch>,
   pub readonly current: Size = 0,
@@ -27,7 +29,7 @@ pub fn Visit.new(library: Library, tune: Size, pattern: [Sound], detail: Detail)
 // Opens the selected link's tune, in which the shared chords become the match.
 pub fn Visit.follow_link(self, library: Library) -> Visit? {
   link = try @links.get(@selected_link)
-  var next = Visit { tune: link.tune, detail: @detail, matches: [] }
+  var next = Visit { tune: link.tune, detail: @detail, entry: link.sharing.first, matches: [] }
   next.make_match(library, link.sharing.stretch())
   next
 }
