@@ -43,6 +43,10 @@ pub data Chart {
   doubtful_end: Size? = none,
 }
 
+pub fn Chart.warning(self) -> Text? {
+  "This chart may be cut short: it was read only up to line {try @doubtful_end}."
+}
+
 pub data Mistake { line: Size, message: Text }
 
 pub fn too_long(line: Size) -> Mistake {

@@ -1,12 +1,21 @@
 // Describes a stretch of a tune in a line of text.
 import ./chord { Chord, Detail }
+import ./note { Pitch }
 import ./tune { Beat, Stretch, Tune }
 
 // Names the bars in the order that they're played, as in "7-8, 1 (2nd time)". A time is given if
 // the stretch begins in a bar that's played more than once.
 pub fn bar_numbers(tune: Tune, stretch: Stretch, detail: Detail) -> Text {
-  beats = tune.beats_of(stretch, detail)
-  steps = tune.steps[beats[0].step..beats[beats.size - 1].step + 1]
+  bar_numbers_through(tune, [stretch], detail)
+}
+
+// The same, for stretches that are played one after another.
+pub fn bar_numbers_through(tune: Tune, stretches: [Stretch], detail: Detail) -> Text {
+  steps = stretches.flat_map(stretch => {
+    beats = tune.beats_of(stretch, detail)
+    copy tune.steps[beats[0].step..beats[beats.size - 1].step + 1]
+  })
+
   var runs = List<Text>(), first = steps[0].bar
   for index, step in steps {
     next = steps.get(index + 1)?.bar
@@ -39,4 +48,13 @@ pub fn chord_names(tune: Tune, beats: [Beat], name_of: fn(Chord) -> Text) -> Tex
   }
 
   names.join(" ")
+}
+
+// Says how far apart two keys are, by the shorter way.
+pub fn distance(semitones: Pitch) -> Text {
+  match semitones {
+    0 => "same"
+    1..=6 => "up {semitones}"
+    else => "down {12 - semitones}"
+  }
 }

@@ -1,6 +1,6 @@
 import random
 import ./arranger { arrange }
-import ./fixtures { pattern_of, tune_of }
+import ./fixtures { bars_named, pattern_of, tune_of }
 import ./model
 
 fn describe(bars: Str, query: Str) -> List<Text> {
@@ -19,14 +19,6 @@ expect describe("|: C G7 :|", "C G7") == ["1 (1st time): C G7", "1 (2nd time): C
 
 expect [3, 4, 11, 12, 21, 113].map(n => ordinal(n))
   == ["3rd", "4th", "11th", "12th", "21st", "113th"]
-
-// Reads "3-5, 1" as the indexes 2, 3, 4 and 0.
-fn bars_named(numbers: Str) -> List<Int> {
-  numbers.split(',').list().flat_map(run => {
-    ends = run.trim().split('-').map(number => number.to_int() else panic("not a number"))
-    List.filled_by(ends[ends.size - 1] - ends[0] + 1, index => ends[0] - 1 + index)
-  })
-}
 
 test "the bar numbers of any stretch lead a player through it, on the right pass" (seed: u64) {
   var rng = random.new(seed)

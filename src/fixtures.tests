@@ -26,3 +26,11 @@ pub const three_tunes = """
   Key: Em
   | Em7 | B7 | Am7 Cmaj7 | F9 | % | Em6 |
   """
+
+// Reads "3-5, 1" as the indexes 2, 3, 4 and 0.
+pub fn bars_named(numbers: Str) -> List<Int> {
+  numbers.split(',').list().flat_map(run => {
+    ends = run.trim().split('-').map(number => number.to_int() else panic("not a number"))
+    List.filled_by(ends[ends.size - 1] - ends[0] + 1, index => ends[0] - 1 + index)
+  })
+}

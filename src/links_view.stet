@@ -63,10 +63,6 @@ fn cell_text(visit: Visit, library: Library, link: Link, column: Size) -> Text {
     1 => link.sharing.count.with_noun("chord", "chords")
       + if link.sharing.has_lead_in { " + match" } else { "" }
     2 => excerpt.bar_numbers(tune, link.sharing.stretch(), visit.detail)
-    else => match link.semitones {
-      0 => "same"
-      1..=6 => "up {link.semitones}"
-      else => "down {12 - link.semitones}"
-    }
+    else => excerpt.distance(link.semitones)
   }
 }

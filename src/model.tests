@@ -69,3 +69,44 @@ pub fn matches(arrangement: Arrangement, query: [Drawn], detail: Detail) -> List
 
   found
 }
+
+// A link that was followed: from after the run `last` of one tune, to the run `first` of `tune`.
+pub data Join { last: Int, tune: Int, first: Int }
+
+// The chords of each bar that a medley takes from one tune, and those bars' indexes in its chart.
+// `next` is the chord that the tune would have played after them.
+pub data Share { bars: List<List<Drawn?>>, indexes: List<Int>, next: Drawn?, moved: Int }
+
+// Plays from the top of the first tune, a chord at a time, and changes tunes at each join.
+pub fn medley(tunes: [Arrangement], joins: [Join], detail: Detail, moved: Int) -> List<Share> {
+  var shares = List<Share>(), tune = 0, at = 0, key = moved
+  loop {
+    runs = runs_of(tunes[tune], detail)
+    if shares.last()?.next is some(wanted) {
+      while runs[at].chord?.up(key).root != wanted.root { key = (key + 1) % 12 }
+    }
+
+    join = joins.get(shares.size)
+    var share = Share { bars: [], indexes: [], next: none, moved: key }, step = -1
+    loop {
+      for one in runs[at].played {
+        if one.step != step {
+          share.bars.push([])
+          share.indexes.push(one.bar)
+          step = one.step
+        }
+
+        share.bars[share.bars.size - 1].push(one.chord.map(chord => chord.up(key)))
+      }
+
+      if at == (join?.last else runs.size - 1) { break }
+      at += 1
+      if at == runs.size { (at, step) = (0, -1) }
+    }
+
+    share.next = runs.get(at + 1)?.chord?.up(key)
+    shares.push(share)
+    followed = join else return shares
+    (tune, at) = (followed.tune, followed.first)
+  }
+}

@@ -115,7 +115,7 @@ fn bar_pieces(bar: Bar, index: Size, width: Int, name_of: fn(Chord) -> Text) -> 
   pieces
 }
 
-fn slot_name(slot: Slot, name_of: fn(Chord) -> Text) -> Text {
+pub fn slot_name(slot: Slot, name_of: fn(Chord) -> Text) -> Text {
   match slot {
     :chord(chord) => name_of(chord)
     :no_chord => "N.C."

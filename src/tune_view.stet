@@ -20,10 +20,7 @@ pub fn show(edit app: App, library: Library, window_columns: Size, window_rows: 
   tune = library.tunes[visit.tune]
   part = Part.new(tune.chart, app.instrument)
   heading(tune, earlier_titles)
-  if tune.chart.doubtful_end is some(line) {
-    warning = "This chart may be cut short: it was read only up to line {line}."
-    ui.label(warning, style: Style { color: :yellow })
-  }
+  if tune.chart.warning() is some(warning) { ui.label(warning, style: Style { color: :yellow }) }
 
   match_lines(visit, tune, part)
 

@@ -1,0 +1,65 @@
+// Builds medleys for the tests, as a user would but with no screen.
+import random { Rng }
+import ./app { App }
+import ./arranger { Arrangement, arrange }
+import ./library { ChartFile, Library }
+import ./model { Join }
+
+pub data Builder { library: Library, app: App }
+
+pub fn Builder.new(text: Str, typed: Str) -> Builder {
+  library = Library.new([ChartFile { name: "set.chart", text }])
+  var app = App.new(library)
+  app.set_typed(library, typed)
+  app.open_selected(library)
+  Builder { library, app }
+}
+
+pub fn Builder.follow(edit self, title: Str) {
+  edit visit = @app.trail[@app.trail.size - 1]
+  visit.selected_link = visit.links.find_where(
+    link => @library.tunes[link.tune].chart.title == title
+  ) else panic("there's no link to {title}")
+  @app.follow_link(@library)
+}
+
+pub fn Builder.slide_back(edit self, count: Size) {
+  for _ in 0..count {
+    @app.trail[@app.trail.size - 1].slide_match(@library, :earlier)
+  }
+}
+
+// A medley of made-up charts, and the choices that led to it.
+pub data Wandering { builder: Builder, arrangements: List<Arrangement>, joins: List<Join> }
+
+// Opens a tune, and then slides the match, goes to other matches, follows links and goes back.
+pub fn wander(edit rng: Rng, simplifies: Bool) -> Wandering {
+  var arrangements = List<Arrangement>(), text = ""
+  for index in 0..4 {
+    arrangements.push(arrange(edit rng))
+    key = ["", "Key: Eb\n", "Key: C#\n", "Key: F#m\n"][rng.below(4)]
+    text.add("Title: Tune {index}\n{key}{arrangements[index].text}")
+  }
+
+  library = Library.new([ChartFile { name: "set.chart", text }])
+  var app = App.new(library), joins = List<Join>()
+  if simplifies { app.toggle_detail(library) }
+  app.open_selected(library)
+  for _ in 0..rng.below(40) {
+    edit visit = app.trail[joins.size]
+    match rng.below(8) {
+      0 | 1 | 2 => visit.slide_match(library, :later)
+      3 => visit.slide_match(library, :earlier)
+      4 => visit.move_by(library, 1)
+      5 => if joins.pop() is not none { app.go_back() }
+      else => if visit.stretch() is some(matched) and not visit.links.is_empty() {
+        visit.selected_link = rng.below(visit.links.size)
+        link = visit.links[visit.selected_link]
+        joins.push(Join { last: matched.end - 1, tune: link.tune, first: link.sharing.first })
+        app.follow_link(library)
+      }
+    }
+  }
+
+  Wandering { builder: Builder { library, app }, arrangements, joins }
+}

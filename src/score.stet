@@ -1,0 +1,69 @@
+// A medley written straight through for one instrument, with no repeats or endings.
+import ./chart { Bar, Slot, max_chords_played }
+import ./chord { Chord }
+import ./excerpt
+import ./instrument { Instrument, Part }
+import ./medley { Leg }
+import ./tune { Beat, Tune }
+
+// One tune's bars, and what's written above them.
+pub data Passage { caption: Text, warning: Text?, bars: List<Bar> }
+
+pub data Score { title: Text, key: Chord?, passages: List<Passage> }
+
+pub data TooLong { chords: Int }
+
+// A medley has a chart's limit, so that it can be loaded as one.
+pub fn Score.new(tunes: [Tune], legs: [Leg], instrument: Instrument) -> Score {
+  chords = legs.sum(leg => {
+    leg.stretches.sum(stretch => tunes[leg.tune].beats_of(stretch, leg.detail).size)
+  })
+
+  if chords > max_chords_played { fail TooLong { chords } }
+  titles = legs.map(leg => tunes[leg.tune].chart.title)
+  var score = Score { title: "Medley: {titles.join(" / ")}", key: none, passages: [] }
+  for index, leg in legs {
+    tune = tunes[leg.tune]
+    part = Part.new(tune.chart, instrument, leg.moved)
+    key = tune.chart.key.map(written => part.write(written))
+    if index == 0 { score.key = key }
+    runs = leg.stretches.map(stretch => tune.beats_of(stretch, leg.detail))
+    bars = runs.flat_map(beats => bars_of(tune, beats, part))
+    score.passages.push(Passage {
+      caption: caption(tune, leg, bars.size, key),
+      warning: tune.chart.warning(),
+      bars,
+    })
+  }
+
+  score
+}
+
+// As in "Two · bars 2-5, 1-3 (1st time) · down 3 · in D".
+fn caption(tune: Tune, leg: Leg, bar_count: Size, key: Chord?) -> Text {
+  noun = if bar_count == 1 { "bar" } else { "bars" }
+  numbers = excerpt.bar_numbers_through(tune, leg.stretches, leg.detail)
+  "{tune.chart.title} · {noun} {numbers} · {excerpt.distance(leg.moved)}"
+    + if key is some(chord) { " · in {chord.name()}" } else { "" }
+}
+
+// What a % or a bar's opening / stands for is written out, since the medley may not have the bar
+// before. A / inside a bar stays, since it shows how long each chord lasts.
+fn bars_of(tune: Tune, beats: [Beat], part: Part) -> List<Bar> {
+  var bars = List<Bar>()
+  for index, beat in beats {
+    is_new_bar = index == 0 or beats[index - 1].step != beat.step
+    if is_new_bar { bars.push(Bar { slots: [], line: 0 }) }
+    slot: Slot = if not is_new_bar and beats[index - 1].source == beat.source {
+      :hold
+    } else if tune.chord_on(beat) is some(chord) {
+      :chord(part.write(chord))
+    } else {
+      :no_chord
+    }
+
+    bars[bars.size - 1].slots.push(slot)
+  }
+
+  bars
+}

@@ -1,0 +1,125 @@
+import random
+import ./arranger { Drawn }
+import ./builder { Builder, wander }
+import ./chord { Harmony }
+import ./fixtures { bars_named, three_tunes }
+import ./model
+import ./note { Pitch }
+import ./sheet
+
+fn score_of(builder: Builder, instrument: Instrument = :concert, moved: Pitch = 0) -> Score {
+  tunes = builder.library.tunes
+  Score.new(tunes, medley.legs_of(tunes, builder.app.trail, moved), instrument)
+}
+
+fn lines(builder: Builder) -> List<Text> {
+  score_of(builder).passages.flat_map(passage => {
+    bars = passage.bars.map(bar => {
+      bar.slots.map(slot => sheet.slot_name(slot, chord => chord.name())).join(" ")
+    })
+
+    both: List<Text> = [passage.caption, bars.join(" | ")]
+    both
+  })
+}
+
+test "a tune that's left before where it began goes on from its top, and may come twice" {
+  var builder = Builder.new(three_tunes, "Dm7 G7")
+  builder.follow("Two")
+  builder.app.trail[1].move_by(builder.library, 1)
+  builder.follow("Three")
+  builder.slide_back(2)
+  builder.follow("Two")
+  expect score_of(builder).title == "Medley: One / Two / Three / Two"
+  expect lines(builder) == [
+    "One · bars 1-4 · same · in C",
+    "C6 | Am7 | Dm7 | G7",
+    "Two · bars 2-5, 1-3 (1st time) · down 3 · in D",
+    "Em7 | A7 | F#m7b5 | B7 | D6 | Em7 | A7",
+    "Three · bars 3-6, 1-3 · down 5 · in Bm",
+    "Gmaj7 | C9 | C9 | Bm6 | Bm7 | F#7 | Em7",
+    "Two · bars 6-8 · down 3 · in D",
+    "Gmaj7 | C9 | D6",
+  ]
+}
+
+test "a % and a bar's opening / are written out, and an unmoved tune keeps its spelling" {
+  expect lines(Builder.new("Title: A\n| N.C. / | Cb / / E#7 | / G G | % |", ""))
+    == ["A · bars 1-4 · same", "N.C. / | Cb / / E#7 | E#7 G G | E#7 G G"]
+}
+
+test "a tune of one bar that goes on from its top gives two bars" {
+  var builder = Builder.new(
+    "Title: A\n| Fdim C6 Eaug |\nTitle: B\n| Dm7 G7 A7 C6 Eaug |\nTitle: C\n| B7 D6 |",
+    "Fdim",
+  )
+  builder.follow("B")
+  builder.slide_back(3)
+  builder.follow("C")
+  expect lines(builder) == [
+    "A · bar 1 · same",
+    "Fdim",
+    "B · bars 1, 1 · same",
+    "C6 Eaug | Dm7 G7",
+    "C · bar 1 · down 2",
+    "A7 C6",
+  ]
+}
+
+fn heard(drawn: Drawn) -> Harmony {
+  written = chord.parse("C" + ["", "6", "7", "13"][drawn.kind]) else panic("not a chord")
+  Harmony { root: drawn.root, tones: written.tones, bass: drawn.bass }
+}
+
+// Returns what a player of this instrument sounds in each bar.
+fn sounded(passage: Passage, instrument: Instrument) -> List<List<Harmony?>> {
+  passage.bars.map(bar => {
+    var sounds = List<Harmony?>()
+    for slot in bar.slots {
+      sounds.push(match slot {
+        :chord(chord) => chord.harmony().up(instrument.sounds)
+        :no_chord => none
+        :hold => sounds[sounds.size - 1]
+        :last_bar => panic("a medley has no %")
+      })
+    }
+
+    sounds
+  })
+}
+
+test "any medley of generated charts is that of a plain model, for any instrument" (
+  seed: u64,
+  simplifies: Bool,
+  instrument: Instrument,
+  moved: Pitch,
+) {
+  var rng = random.new(seed)
+  walk = wander(edit rng, simplifies)
+  shares = model.medley(walk.arrangements, walk.joins, walk.builder.app.detail, moved)
+  passages = score_of(walk.builder, instrument, moved).passages
+  expect passages.size == shares.size
+  for index, share in shares {
+    bars = sounded(passages[index], instrument)
+    expect bars == share.bars.map(bar => bar.map(one => one.map(chord => heard(chord))))
+    if index > 0 { expect bars[0][0]?.root == shares[index - 1].next?.root }
+    facts = passages[index].caption.split_text(" · ").list()
+    expect bars_named(facts[1].cut(' ').1?.cut('(').0 else "") == share.indexes
+    expect facts[2] == excerpt.distance(share.moved)
+  }
+}
+
+test "a medley may have 100,000 chords, held ones and breaks included, but no more" {
+  extra = each(0, 1)
+  var builder = Builder.new(
+    "Title: A\n| {"N.C. ".repeat(49_999)} Cdim | F7 | G6 |\n"
+      + "Title: B\n| F7 | G6 {"/ ".repeat(49_998 + extra)}|",
+    "Cdim",
+  )
+  builder.follow("B")
+  if extra == 0 {
+    expect score_of(builder).passages.size == 2
+  } else {
+    expect score_of(builder) fails TooLong { chords: 100_001 }
+  }
+}
