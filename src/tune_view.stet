@@ -6,7 +6,8 @@ import ./excerpt
 import ./instrument { Part }
 import ./library { Library }
 import ./links_view
-import ./sheet { Role, Row }
+import ./sheet { Row }
+import ./sheet_view
 import ./tune { Place, Stretch, Tune }
 import ./visit { Visit }
 
@@ -29,15 +30,14 @@ pub fn show(edit app: App, library: Library, window_columns: Size, window_rows: 
   ui.panel(chart_title(tune, part), height: :fill, () => {
     ui.with_size((columns, height) => {
       rows = sheet.lay_out(tune.chart, columns, chord => part.name_of(chord))
-      has_room = height > 0
-        and rows.all(row => row.width <= columns)
+      has_room = sheet_view.fits(rows, columns, height)
         and (visit.links.is_empty() or window_columns >= links_view.least_columns)
       if has_room { chart_rows(edit visit, tune, rows, height) }
     })
   })
 
   links_view.show(edit visit, library, part, window_rows)
-  if not has_room { too_small(window_columns, window_rows) }
+  if not has_room { sheet_view.too_small(window_columns, window_rows) }
 
   // A short window has no second row to spare for the help, which these words fit in 80 columns.
   (next_help, instrument_help) = if window_rows < 16 {
@@ -63,18 +63,6 @@ pub fn show(edit app: App, library: Library, window_columns: Size, window_rows: 
 
   if ui.is_pressed(:char('i'), help: instrument_help) { app.dialog = :instruments }
   if ui.is_pressed(:escape, help: "back") { app.go_back() }
-}
-
-// This covers the tune, which is still laid out below it, to find when there's room again.
-fn too_small(columns: Size, rows: Size) {
-  sentence = "The window is too small."
-  message = if sentence.size <= columns { sentence } else { "Too small" }
-  ui.overlay(:top_left, width: :fill, height: :fill, () => {
-    ui.text(message, style: Style { color: :yellow })
-    if rows > 1 {
-      ui.text("Enlarge it, or press Escape to go back.", style: ui.theme().muted)
-    }
-  })
 }
 
 fn heading(tune: Tune, earlier_titles: [Text]) {
@@ -115,8 +103,6 @@ fn match_lines(visit: Visit, tune: Tune, part: Part) {
 
 fn chart_rows(edit visit: Visit, tune: Tune, rows: [Row], height: Size) {
   matched = places(visit, tune, visit.stretch())
-  page = if rows.size <= height { rows.size } else { max(height - 1, 1) }
-  top = min(visit.top_row else top_row_for(rows, matched, page), rows.size - page)
 
   // After a repeat, a slot can be in the match and follow it too. The match is what's shown.
   var highlights = Map<Place, Style>()
@@ -125,48 +111,9 @@ fn chart_rows(edit visit: Visit, tune: Tune, rows: [Row], height: Size) {
   }
 
   for place in matched { highlights[place] = match_style }
-  for row in rows[top..top + page] {
-    runs =
-      row.pieces.map(piece => Run { text: piece.text, style: style_of(piece.role, highlights) })
-    ui.styled_text(runs, wraps: false)
-  }
-
-  if page == rows.size { return }
-  end = rows[top + page - 1].last_bar + 1
-  shown = "Bars {rows[top].first.bar + 1}-{end} of {tune.chart.bars.size}"
-  if height > 1 {
-    ui.label("{shown}. Page Up and Page Down scroll.", style: ui.theme().muted)
-  }
-
-  // The list of links has the focus, and would otherwise take these keys.
-  ui.intercept_keys(event => {
-    match event {
-      :key(:page_up, :plain) => visit.top_row = max(top - page, 0)
-      :key(:page_down, :plain) => visit.top_row = min(top + page, rows.size - page)
-      else => return false
-    }
-
-    true
-  })
+  sheet_view.show(edit visit.top_row, rows, height, matched, highlights)
 }
 
 fn places(visit: Visit, tune: Tune, stretch: Stretch?) -> List<Place> {
   tune.places_of(stretch else return [], visit.detail)
-}
-
-// Centers the match on the page if it fits, and otherwise starts with its first row.
-fn top_row_for(rows: [Row], matched: [Place], page: Size) -> Size {
-  used = matched.map(place => sheet.row_of(rows, place))
-  (some(highest), some(lowest)) = (used.min(), used.max()) else return 0
-  spare = page - (lowest - highest + 1)
-  if spare < 0 { used[0] } else { max(highest - spare / 2, 0) }
-}
-
-fn style_of(role: Role, highlights: Map<Place, Style>) -> Style {
-  match role {
-    :section => Style { bold: true }
-    :number => Style { dim: true }
-    :slot(place) => highlights.get(place) else Style {}
-    :sign => Style {}
-  }
 }
