@@ -30,6 +30,7 @@ Enter to go on to a tune that continues the same way.
 | Left, Right | go to another match. It's highlighted, and the shared chords after it are underlined |
 | `,` `.` | slide the match one chord earlier or later, to choose where to leave the tune |
 | Up, Down, Enter | choose a linked tune, and open it at the shared bars |
+| `m` | see the medley of the tunes that led here |
 | `i` | choose the instrument |
 | Page Up, Page Down | scroll the chart |
 | Escape | go back one step |

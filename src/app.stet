@@ -2,8 +2,10 @@
 import ./chord { Detail }
 import ./instrument { Instrument }
 import ./library { Library }
+import ./medley
 import ./progression { Sound }
 import ./query
+import ./score { Score }
 import ./search
 import ./visit { Visit }
 
@@ -18,9 +20,13 @@ pub type App {
   pub selected: Size = 0,
   // The tunes that were opened on the way to the one on the screen, which is the last.
   pub trail: List<Visit> = [],
+  // This is set while the trail is shown as a medley, in place of its last tune.
+  pub medley: MedleyScreen? = none,
   pub instrument: Instrument = :concert,
   pub dialog: Dialog? = none,
 }
+
+pub data MedleyScreen { top_row: Size? = none }
 
 pub type Notice = unfinished(Text) | not_a_chord(Text)
 pub type Dialog = problems | instruments
@@ -50,7 +56,16 @@ pub fn App.follow_link(edit self, library: Library) {
   if @trail.last()?.follow_link(library) is some(next) { @trail.push(next) }
 }
 
-pub fn App.go_back(edit self) { _ = @trail.pop() }
+pub fn App.open_medley(edit self) { @medley = MedleyScreen {} }
+
+pub fn App.score(self, library: Library, instrument: Instrument) -> Score {
+  Score.new(library.tunes, medley.legs_of(library.tunes, @trail, 0), instrument)
+}
+
+pub fn App.go_back(edit self) {
+  if @medley.take() is not none { return }
+  _ = @trail.pop()
+}
 
 // Searches again. The selected tune stays selected for as long as it's listed.
 fn App.refresh(edit self, library: Library) {

@@ -20,6 +20,10 @@ pub table Instrument | key: Str | sounds: Pitch | players: Str {
   b                  | "B"      | 11            | "guitar tuned a semitone down"
 }
 
+pub fn Instrument.heading(self) -> Text {
+  if self is :concert { "Concert pitch" } else { "For {@key} instruments" }
+}
+
 // D is the middle of the natural notes on the line of fifths.
 const middle_note = 2
 

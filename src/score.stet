@@ -13,6 +13,13 @@ pub data Score { title: Text, key: Chord?, passages: List<Passage> }
 
 pub data TooLong { chords: Int }
 
+pub TooLong is Shown {
+  fn text(self) -> Text {
+    "This medley is too long to show or save. It has {@chords.with_commas()} chords, and the "
+      + "limit is {max_chords_played.with_commas()}."
+  }
+}
+
 // A medley has a chart's limit, so that it can be loaded as one.
 pub fn Score.new(tunes: [Tune], legs: [Leg], instrument: Instrument) -> Score {
   chords = legs.sum(leg => {

@@ -10,7 +10,8 @@ const widest_even_bar = 26
 const widest_section_name = 12
 const room_after_bars = "| x99".size
 
-pub type Role = section | number | sign | slot(Place)
+// A caption or a warning is above a tune in a medley, in a row that has no bars.
+pub type Role = section | number | sign | slot(Place) | caption | warning
 pub data Piece { text: Text, role: Role }
 
 // `first` is the first slot that isn't in a row above. A row is wider than the window only if a
@@ -84,7 +85,7 @@ fn fill(take margin: Row, bars: [Piece], columns: Size) -> List<Row> {
 fn width_of(pieces: [Piece]) -> Int { pieces.sum(piece => unicode.display_width(piece.text)) }
 
 // The screen draws a tab or a control character wider than it measures, which would cut off a row.
-fn printable(name: Str) -> Text { printf.replace_control_chars(name.replace("\t", " ")) }
+pub fn printable(name: Str) -> Text { printf.replace_control_chars(name.replace("\t", " ")) }
 
 // A repeat's count is written in the margin.
 fn ends_row(bar: Bar) -> Bool { bar.times is not none }

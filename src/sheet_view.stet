@@ -25,10 +25,9 @@ pub fn show(
   }
 
   if page == rows.size { return }
-  end = rows[top + page - 1].last_bar + 1
-  shown = "Bars {rows[top].first.bar + 1}-{end} of {rows[rows.size - 1].last_bar + 1}"
   if height > 1 {
-    ui.label("{shown}. Page Up and Page Down scroll.", style: ui.theme().muted)
+    shown = bars_shown(rows[top..top + page], rows[rows.size - 1].last_bar + 1)
+    ui.label("{shown}Page Up and Page Down scroll.", style: ui.theme().muted)
   }
 
   // A list of links has the focus, and would otherwise take these keys.
@@ -43,6 +42,13 @@ pub fn show(
   })
 }
 
+// In a medley, a page may have nothing but what's written above a tune.
+fn bars_shown(page: [Row], total: Int) -> Text {
+  with_bars = page.filter(row => row.pieces[0].role is not :caption | :warning)
+  if with_bars.is_empty() { return "" }
+  "Bars {with_bars[0].first.bar + 1}-{with_bars[with_bars.size - 1].last_bar + 1} of {total}. "
+}
+
 // Centers the match on the page if it fits, and otherwise starts with its first row.
 fn top_row_for(rows: [Row], matched: [Place], page: Size) -> Size {
   used = matched.map(place => sheet.row_of(rows, place))
@@ -53,7 +59,8 @@ fn top_row_for(rows: [Row], matched: [Place], page: Size) -> Size {
 
 fn style_of(role: Role, highlights: Map<Place, Style>) -> Style {
   match role {
-    :section => Style { bold: true }
+    :warning => Style { color: :yellow }
+    :section | :caption => Style { bold: true }
     :number => Style { dim: true }
     :slot(place) => highlights.get(place) else Style {}
     :sign => Style {}

@@ -61,6 +61,7 @@ pub fn show(edit app: App, library: Library, window_columns: Size, window_rows: 
     app.follow_link(library)
   }
 
+  if ui.is_pressed(:char('m'), help: "medley") { app.open_medley() }
   if ui.is_pressed(:char('i'), help: instrument_help) { app.dialog = :instruments }
   if ui.is_pressed(:escape, help: "back") { app.go_back() }
 }
@@ -84,7 +85,7 @@ fn heading(tune: Tune, earlier_titles: [Text]) {
 
 fn chart_title(tune: Tune, part: Part) -> Text {
   is_concert = part.instrument is :concert
-  reader = if is_concert { "Concert pitch" } else { "For {part.instrument.key} instruments" }
+  reader = part.instrument.heading()
   key = tune.chart.key else return reader
   "{reader}, in {part.name_of(key)}" + if is_concert { "" } else { " (concert {key.name()})" }
 }

@@ -4,6 +4,7 @@ import extra/term_ui as ui
 import ./app { App }
 import ./instrument { Instrument }
 import ./library { Library }
+import ./medley_view
 import ./search_view
 import ./tune_view
 
@@ -11,6 +12,8 @@ pub fn show(edit app: App, library: Library) {
   ui.with_size((columns, rows) => {
     if app.trail.is_empty() {
       search_view.show(edit app, library)
+    } else if app.medley is not none {
+      medley_view.show(edit app, library, columns, rows)
     } else {
       tune_view.show(edit app, library, columns, rows)
     }

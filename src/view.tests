@@ -477,3 +477,151 @@ test "the help in a tune gives the keys that slide" {
   var desk = Desk.of_samples((80, each(12, 24)))
   expect desk.press("dm7 g7 cmaj7\t\r").any(line => line.contains(", . slide"))
 }
+
+// Opens One, and follows links to Two and, from that tune's second match, to Three.
+fn Desk.at_three(size: (Int, Int) = (80, 24)) -> Desk {
+  var desk = Desk.new(three_tunes)
+  _ = desk.press("Dm7 G7\r")
+  desk.follow("Two")
+  expect desk.press(right)[1].ends_with("in bars 2-3 (2nd time)")
+  desk.follow("Three")
+  desk.session.resize(size)
+  desk
+}
+
+fn Desk.follow(edit self, title: Str) {
+  while not ui.highlighted_text(@frame()).contains(title) { _ = @press(down) }
+  expect @press("\r")[0].starts_with("{title} after")
+}
+
+// Returns the rows of the chart's panel that aren't blank, after these keys.
+fn Desk.sheet(edit self, keys: Str) -> List<Text> {
+  @chart_rows(keys).filter(row => not row.is_empty()).map(row => row.join(" "))
+}
+
+const medley_of_three: List<Text> = [
+  "One · bars 1-4 · same · in C",
+  "1 | C6 | Am7 | Dm7 | G7 |",
+  "Two · bars 2-5, 1-3 (1st time) · down 3 · in D",
+  "5 | Em7 | A7 | F#m7b5 | B7 |",
+  "9 | D6 | Em7 | A7 |",
+  "Three · bars 3-6 · down 5 · in Bm",
+  "12 | Gmaj7 | C9 | C9 | Bm6 |",
+]
+
+test "the medley of one tune is all of it, and Escape twice gives the list as it was" {
+  var desk = Desk.new(three_tunes)
+  expect desk.sheet("Dm7 G7\r.,,,,m")
+    == ["One · bars 1-8 · same · in C", "1 | C6 | Am7 | Dm7 | G7 |", "5 | Em7 | A7 | Dm7 G7 | C6 |"]
+  _ = desk.press(escape)
+  expect desk.press(escape).any(line => line.contains("2 of 3 tunes"))
+    and desk.app.typed == "Dm7 G7"
+}
+
+test "m shows the medley, and Escape returns to the tune as it was left" {
+  var desk = Desk.at_three()
+  tune = desk.press(down)
+  expect desk.sheet("m") == medley_of_three and desk.press("")[0] == "Medley: One / Two / Three"
+  _ = desk.press(".,{left}{down}\r")
+  expect desk.press(escape) == tune
+}
+
+test "a medley is written for the chosen instrument" {
+  var desk = Desk.at_three()
+  rows = desk.sheet("mi{down}\r")
+  expect desk.press("")[1].contains("For Bb instruments")
+  expect rows.filter_map(row => row.cut_text(" · in ").1) == ["D", "E", "C#m"]
+  expect rows.last() == "12 | Amaj7 | D9 | D9 | C#m6 |"
+}
+
+test "the last tune plays to its end, from where its link named" {
+  var desk = Desk.at_three()
+  _ = desk.press("m")
+  _ = desk.press(escape)
+  expect desk.press(escape)[1].ends_with("in bars 2-3 (2nd time)")
+  expect desk.sheet("m")
+    == medley_of_three[..2] + [
+      "Two · bars 2-5, 1-3, 6-8 (1st time) · down 3 · in D",
+      "5 | Em7 | A7 | F#m7b5 | B7 |",
+      "9 | D6 | Em7 | A7 | Gmaj7 |",
+      "13 | C9 | D6 |",
+    ]
+  _ = desk.press(escape)
+  expect desk.press(".")[1].ends_with("in bars 3, 6 (2nd time)")
+    and desk.press("")[2] == "C7 | Bbmaj7"
+}
+
+test "a medley keeps its ornaments after a simplified search" {
+  var desk = Desk.of_samples((80, 24))
+  expect desk.sheet("dm7 g7 cmaj7\t\r\rm") == [
+    "After You've Gone · bars 1-16, 1-2 (1st time) · same · in Bb",
+    "1 | Ebmaj7 | Ebmaj7 | Ebm6 | Ab9 |",
+    "5 | Bbmaj7 | Bbmaj7 | Dm7 | G7 |",
+    "9 | C9 | C9 | F13 | F13 |",
+    "13 | Bb6 | Bb6 | Fm7 | Bb7 |",
+    "17 | Ebmaj7 | Ebmaj7 |",
+    "Avalon · bars 15-24 · up 5 · in Bb",
+    "19 | Ebm7 | Ab9 | Bbmaj7 | Ab7 |",
+    "23 | G7 | G7 | Cm7 | F7 |",
+    "27 | Bb6 | Bb6 |",
+  ]
+}
+
+test "a medley warns of a tune that may be cut short" {
+  var desk = Desk.new("Title: Alpha\n| C |\nSolos here")
+  expect desk.sheet("\rm") == [
+    "Alpha · bar 1 · same",
+    "This chart may be cut short: it was read only up to line 3.",
+    "1 | C |",
+  ]
+}
+
+test "a medley scrolls, and counts only the bars that are on the page" {
+  var desk = Desk.at_three((80, 8))
+  expect desk.sheet("m") == medley_of_three[..3] + ["Bars 1-4 of 15. Page Up and Page Down scroll."]
+  expect desk.sheet(page_down)
+    == medley_of_three[3..6] + ["Bars 5-11 of 15. Page Up and Page Down scroll."]
+  expect desk.sheet(page_up)[0] == medley_of_three[0]
+}
+
+test "in any window, all of a medley can be seen, or it says that it's too small" (
+  opened: Opened,
+  columns: Columns,
+  rows: Rows,
+) {
+  var desk = opened.desk()
+  desk.session.resize((200, 60))
+  whole = desk.chart_rows("\rm").flat_map(row => row)
+  desk.session.resize((columns, rows))
+  if desk.press("").join(" ").lower_ascii().contains("too small") {
+    expect columns < 40 or rows < 8
+    return
+  }
+
+  var seen = ""
+  loop {
+    seen.add(desk.chart_rows("").flat_map(row => row).join(""))
+    top_row = desk.app.medley?.top_row
+    _ = desk.press(page_down)
+    if desk.app.medley?.top_row == top_row { break }
+  }
+
+  // A row's bar number depends on the width.
+  for word in whole { expect word.to_int() is not none or seen.contains(word) }
+}
+
+test "a medley of more than 100,000 chords isn't shown" {
+  long = "|: {"Am Bm ".repeat(300)} :| x99"
+  var desk = Desk.new("Title: A\n{long} | Cdim | F7 | G6 |\nTitle: B\n| F7 | G6 {long}")
+  screen = desk.press("Cdim\r\rm").join(" ")
+  expect screen.contains(
+    "too long to show or save. It has 118,803 chords, and the limit is 100,000."
+  )
+  expect not screen.contains("Am") and desk.press(escape)[0] == "B after A"
+}
+
+test "the help in a tune has all of its keys, in one row if the window is short" {
+  var desk = Desk.of_samples((80, 12))
+  expect desk.press("dm7 g7 cmaj7\t\r").last()
+    == "right next , . slide enter follow m medley i part escape back ctrl+q quit"
+}
