@@ -3,6 +3,7 @@ import ./chord { Detail }
 import ./instrument { Instrument }
 import ./library { Library }
 import ./medley
+import ./note { Pitch, pitch_of }
 import ./progression { Sound }
 import ./query
 import ./score { Score }
@@ -22,6 +23,8 @@ pub type App {
   pub trail: List<Visit> = [],
   // This is set while the trail is shown as a medley, in place of its last tune.
   pub medley: MedleyScreen? = none,
+  // How far the whole medley has been moved up since a tune was opened from the list.
+  pub readonly medley_moved: Pitch = 0,
   pub instrument: Instrument = :concert,
   pub dialog: Dialog? = none,
 }
@@ -58,13 +61,18 @@ pub fn App.follow_link(edit self, library: Library) {
 
 pub fn App.open_medley(edit self) { @medley = MedleyScreen {} }
 
+pub fn App.move_medley(edit self, semitones: Int) {
+  @medley_moved = pitch_of(@medley_moved + semitones)
+}
+
 pub fn App.score(self, library: Library, instrument: Instrument) -> Score {
-  Score.new(library.tunes, medley.legs_of(library.tunes, @trail, 0), instrument)
+  Score.new(library.tunes, medley.legs_of(library.tunes, @trail, @medley_moved), instrument)
 }
 
 pub fn App.go_back(edit self) {
   if @medley.take() is not none { return }
   _ = @trail.pop()
+  if @trail.is_empty() { @medley_moved = 0 }
 }
 
 // Searches again. The selected tune stays selected for as long as it's listed.

@@ -625,3 +625,30 @@ test "the help in a tune has all of its keys, in one row if the window is short"
   expect desk.press("dm7 g7 cmaj7\t\r").last()
     == "right next , . slide enter follow m medley i part escape back ctrl+q quit"
 }
+
+test "+ and - move the whole medley, and each tune is spelled by itself" {
+  var desk = Desk.at_three()
+  _ = desk.press("mi{down}\ri\x1b[A\r")
+  expect desk.sheet("+") == [
+    "One · bars 1-4 · up 1 · in Db",
+    "1 | Db6 | Bbm7 | Ebm7 | Ab7 |",
+    "Two · bars 2-5, 1-3 (1st time) · down 2 · in Eb",
+    "5 | Fm7 | Bb7 | Gm7b5 | C7 |",
+    "9 | Eb6 | Fm7 | Bb7 |",
+    "Three · bars 3-6 · down 4 · in Cm",
+    "12 | Abmaj7 | Db9 | Db9 | Cm6 |",
+  ]
+  expect desk.sheet("--")[..2] == ["One · bars 1-4 · down 1 · in B", "1 | B6 | G#m7 | C#m7 | F#7 |"]
+  expect desk.sheet("-".repeat(11)) == medley_of_three
+}
+
+test "a medley stays moved until the list is back, and a tune's own screen isn't moved" {
+  var desk = Desk.at_three()
+  tune = desk.press("")
+  _ = desk.press("m++")
+  expect desk.press(escape) == tune
+  for _ in 0..2 { _ = desk.press(escape) }
+  expect desk.sheet("m")[0] == "One · bars 1-8 · up 2 · in D"
+  for _ in 0..2 { _ = desk.press(escape) }
+  expect desk.sheet("\rm")[0] == "One · bars 1-8 · same · in C"
+}
