@@ -4,6 +4,7 @@ import ./chord { Chord }
 import ./excerpt
 import ./instrument { Instrument, Part }
 import ./medley { Leg }
+import ./sheet
 import ./tune { Beat, Tune }
 
 // One tune's bars, and what's written above them.
@@ -73,4 +74,27 @@ fn bars_of(tune: Tune, beats: [Beat], part: Part) -> List<Bar> {
   }
 
   bars
+}
+
+const bars_per_line = 4
+
+// Writes the score in the format of a chart. The sections are numbered, since a title could have a
+// ] in it, or come twice.
+pub fn Score.chart_text(self) -> Text {
+  var text = "Title: {@title}\n"
+  if @key is some(key) { text.add("Key: {key.name()}\n") }
+  for index, passage in @passages {
+    text.add("\n# {passage.caption}\n")
+    if passage.warning is some(warning) { text.add("# {warning}\n") }
+    text.add("[{index + 1}]\n")
+    for line in passage.bars.chunks(bars_per_line) {
+      text.add("| {line.map(bar => bar_text(bar)).join(" | ")} |\n")
+    }
+  }
+
+  text
+}
+
+fn bar_text(bar: Bar) -> Text {
+  bar.slots.map(slot => sheet.slot_name(slot, chord => chord.name())).join(" ")
 }

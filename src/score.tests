@@ -3,9 +3,9 @@ import ./arranger { Drawn }
 import ./builder { Builder, wander }
 import ./chord { Harmony }
 import ./fixtures { bars_named, three_tunes }
+import ./library { ChartFile, Library }
 import ./model
 import ./note { Pitch }
-import ./sheet
 
 fn score_of(builder: Builder, instrument: Instrument = :concert, moved: Pitch = 0) -> Score {
   tunes = builder.library.tunes
@@ -14,11 +14,7 @@ fn score_of(builder: Builder, instrument: Instrument = :concert, moved: Pitch = 
 
 fn lines(builder: Builder) -> List<Text> {
   score_of(builder).passages.flat_map(passage => {
-    bars = passage.bars.map(bar => {
-      bar.slots.map(slot => sheet.slot_name(slot, chord => chord.name())).join(" ")
-    })
-
-    both: List<Text> = [passage.caption, bars.join(" | ")]
+    both: List<Text> = [passage.caption, passage.bars.map(bar => bar_text(bar)).join(" | ")]
     both
   })
 }
@@ -41,6 +37,7 @@ test "a tune that's left before where it began goes on from its top, and may com
     "Two · bars 6-8 · down 3 · in D",
     "Gmaj7 | C9 | D6",
   ]
+  expect reloaded(score_of(builder)).chart.bars.size == 21
 }
 
 test "a % and a bar's opening / are written out, and an unmoved tune keeps its spelling" {
@@ -72,8 +69,8 @@ fn heard(drawn: Drawn) -> Harmony {
 }
 
 // Returns what a player of this instrument sounds in each bar.
-fn sounded(passage: Passage, instrument: Instrument) -> List<List<Harmony?>> {
-  passage.bars.map(bar => {
+fn sounded(bars: [Bar], instrument: Instrument) -> List<List<Harmony?>> {
+  bars.map(bar => {
     var sounds = List<Harmony?>()
     for slot in bar.slots {
       sounds.push(match slot {
@@ -100,7 +97,7 @@ test "any medley of generated charts is that of a plain model, for any instrumen
   passages = score_of(walk.builder, instrument, moved).passages
   expect passages.size == shares.size
   for index, share in shares {
-    bars = sounded(passages[index], instrument)
+    bars = sounded(passages[index].bars, instrument)
     expect bars == share.bars.map(bar => bar.map(one => one.map(chord => heard(chord))))
     if index > 0 { expect bars[0][0]?.root == shares[index - 1].next?.root }
     facts = passages[index].caption.split_text(" · ").list()
@@ -118,8 +115,70 @@ test "a medley may have 100,000 chords, held ones and breaks included, but no mo
   )
   builder.follow("B")
   if extra == 0 {
-    expect score_of(builder).passages.size == 2
+    expect reloaded(score_of(builder)).chart.bars.size == 3
   } else {
     expect score_of(builder) fails TooLong { chords: 100_001 }
   }
+}
+
+// Loads a score's text, and checks that it plays just the score's bars, each once.
+fn reloaded(score: Score) -> Tune {
+  library = Library.new([ChartFile { name: "medley.chart", text: score.chart_text() }])
+  expect library.problems.is_empty() and library.tunes.size == 1
+  tune = library.tunes[0]
+  expect tune.chart.warning() is none and tune.chart.title == score.title
+  expect tune.chart.key?.name() == score.key?.name()
+  expect tune.chart.sections.size == score.passages.size
+  shown = score.passages.flat_map(passage => passage.bars)
+  expect tune.steps.map(step => step.bar) == List.filled_by(shown.size, bar => bar)
+  expect tune.chart.bars.map(bar => bar_text(bar)) == shown.map(bar => bar_text(bar))
+  expect sounded(tune.chart.bars, :concert) == sounded(shown, :concert)
+  tune
+}
+
+test "a score is written as a chart, with a section and a comment for each tune" {
+  var builder = Builder.new(
+    "Title: A\n| C / / Am | N.C. | D | E | Fdim | F7 | G6 |\nSolos here\n"
+      + "Title: B\nKey: A\n| G7 | A6 |",
+    "Cdim",
+  )
+  builder.follow("B")
+  expect score_of(builder).chart_text().lines() == [
+    "Title: Medley: A / B",
+    "",
+    "# A · bars 1-5 · same",
+    "# This chart may be cut short: it was read only up to line 3.",
+    "[1]",
+    "| C / / Am | N.C. | D | E |",
+    "| Fdim |",
+    "",
+    "# B · bars 1-2 · down 2 · in G",
+    "[2]",
+    "| F7 | G6 |",
+  ]
+  _ = reloaded(score_of(builder))
+}
+
+test "any medley of generated charts loads again as it was shown" (
+  seed: u64,
+  simplifies: Bool,
+  moved: Pitch,
+) {
+  var rng = random.new(seed)
+  _ = reloaded(score_of(wander(edit rng, simplifies).builder, :concert, moved))
+}
+
+test "a medley loads again whatever its tunes are called" (choices: List<u8>, other: Text) {
+  pieces = ["Title:", "Key: ", "[", "]", "|", ":|", "#", " ", "\r", "\t", "\u{a0}", "\u{2028}", "C"]
+  title = choices.map(choice => pieces[choice % pieces.size]).join("") + other.replace("\n", "")
+  var builder =
+    Builder.new("Title: A{title}\n| Cdim | F7 | G6 |\nTitle: Z{title}\n| F7 | G6 |", "Cdim")
+  builder.app.follow_link(builder.library)
+  expect reloaded(score_of(builder)).chart.sections.size == 2
+}
+
+test "a medley loads again whatever its chords and its key, however far it's moved" {
+  chords = "Bb#5 C#b9 Fbb6/9/E# G♯ø B##Δ/Cb Eb7(b9,#11) Ab♭13 Co7 D-7 F#+ Bb#11/D"
+  builder = Builder.new("Title: A\nKey: {each("Cb", "G#m", "Bb#5")}\n| {chords} |", "")
+  _ = reloaded(score_of(builder, :concert, each(0..12)))
 }
