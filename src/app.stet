@@ -6,6 +6,7 @@ import ./medley
 import ./note { Pitch, pitch_of }
 import ./progression { Sound }
 import ./query
+import ./saving
 import ./score { Score }
 import ./search
 import ./visit { Visit }
@@ -29,7 +30,10 @@ pub type App {
   pub dialog: Dialog? = none,
 }
 
-pub data MedleyScreen { top_row: Size? = none }
+pub data MedleyScreen { top_row: Size? = none, last_save: Save? = none }
+
+// The file's name, or why there's no file.
+pub type Save = saved(Text) | failed(Text)
 
 pub type Notice = unfinished(Text) | not_a_chord(Text)
 pub type Dialog = problems | instruments
@@ -63,10 +67,17 @@ pub fn App.open_medley(edit self) { @medley = MedleyScreen {} }
 
 pub fn App.move_medley(edit self, semitones: Int) {
   @medley_moved = pitch_of(@medley_moved + semitones)
+  if edit @medley is some(screen) { screen.last_save = none }
 }
 
 pub fn App.score(self, library: Library, instrument: Instrument) -> Score {
   Score.new(library.tunes, medley.legs_of(library.tunes, @trail, @medley_moved), instrument)
+}
+
+pub fn App.save_medley(edit self, library: Library) {
+  concert = @score(library, :concert) catch _ { panic("only a medley that's shown can be saved") }
+  save = Save.saved(saving.save_medley(concert.chart_text())) catch e { Save.failed(e.unquoted()) }
+  if edit @medley is some(screen) { screen.last_save = save }
 }
 
 pub fn App.go_back(edit self) {

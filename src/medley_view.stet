@@ -2,7 +2,7 @@
 import unicode
 import extra/term_ui as ui
 import extra/tui { Run, Style }
-import ./app { App }
+import ./app { App, Save }
 import ./chart { Chart, Section }
 import ./library { Library }
 import ./score { Score }
@@ -19,6 +19,8 @@ pub fn show(edit app: App, library: Library, window_columns: Size, window_rows: 
 
   edit screen = app.medley else return
   ui.label(score.title, style: Style { bold: true })
+  notice = screen.last_save.map(save => notice_of(save))
+  if notice is some(text) { ui.text(text, style: Style { color: :yellow }) }
   var has_room = false
   ui.panel(app.instrument.heading(), height: :fill, () => {
     ui.with_size((columns, height) => {
@@ -30,11 +32,19 @@ pub fn show(edit app: App, library: Library, window_columns: Size, window_rows: 
     })
   })
 
-  if not has_room { sheet_view.too_small(window_columns, window_rows) }
+  if not has_room { sheet_view.too_small(window_columns, window_rows, notice) }
   if ui.is_pressed(:char('+'), help: "higher") { app.move_medley(1) }
   if ui.is_pressed(:char('-'), help: "lower") { app.move_medley(-1) }
+  if ui.is_pressed(:char('w'), help: "save") { app.save_medley(library) }
   if ui.is_pressed(:char('i'), help: "instrument") { app.dialog = :instruments }
   if ui.is_pressed(:escape, help: "back") { app.go_back() }
+}
+
+fn notice_of(save: Save) -> Text {
+  match save {
+    :saved(name) => "Saved {name}."
+    :failed(reason) => "Couldn't save {reason}."
+  }
 }
 
 // The bars are laid out as one chart, in which a section with no name gives each tune a new row.

@@ -68,13 +68,13 @@ fn style_of(role: Role, highlights: Map<Place, Style>) -> Style {
 }
 
 // This covers the chart, which is still laid out below it, to find when there's room again.
-pub fn too_small(columns: Size, rows: Size) {
+pub fn too_small(columns: Size, rows: Size, notice: Str? = none) {
   sentence = "The window is too small."
   message = if sentence.size <= columns { sentence } else { "Too small" }
   ui.overlay(:top_left, width: :fill, height: :fill, () => {
     ui.text(message, style: Style { color: :yellow })
     if rows > 1 {
-      ui.text("Enlarge it, or press Escape to go back.", style: ui.theme().muted)
+      ui.text(notice else "Enlarge it, or press Escape to go back.", style: ui.theme().muted)
     }
   })
 }

@@ -1,10 +1,15 @@
 // A Session runs the view with no terminal.
+import io
 import random
+import system { FakeDisk }
 import extra/tui { Frame }
 import ./arranger { arrange }
 import ./fixtures { three_tunes }
 import ./library { ChartFile }
+import ./loading
 import ./model
+
+with Fs, Disk, FileInfo, FileControl = FakeDisk.new()
 
 const down = "\x1b[B"
 const right = "\x1b[C"
@@ -610,14 +615,15 @@ test "in any window, all of a medley can be seen, or it says that it's too small
   for word in whole { expect word.to_int() is not none or seen.contains(word) }
 }
 
-test "a medley of more than 100,000 chords isn't shown" {
+test "a medley of more than 100,000 chords is neither shown nor saved" {
   long = "|: {"Am Bm ".repeat(300)} :| x99"
   var desk = Desk.new("Title: A\n{long} | Cdim | F7 | G6 |\nTitle: B\n| F7 | G6 {long}")
-  screen = desk.press("Cdim\r\rm").join(" ")
+  screen = desk.press("Cdim\r\rmw").join(" ")
   expect screen.contains(
     "too long to show or save. It has 118,803 chords, and the limit is 100,000."
   )
   expect not screen.contains("Am") and desk.press(escape)[0] == "B after A"
+  expect io.list_names(".").is_empty()
 }
 
 test "the help in a tune has all of its keys, in one row if the window is short" {
@@ -651,4 +657,55 @@ test "a medley stays moved until the list is back, and a tune's own screen isn't
   expect desk.sheet("m")[0] == "One · bars 1-8 · up 2 · in D"
   for _ in 0..2 { _ = desk.press(escape) }
   expect desk.sheet("\rm")[0] == "One · bars 1-8 · same · in C"
+}
+
+test "w saves the medley in concert pitch, under the lowest number that's free" {
+  io.save("medley-1.chart", "one")
+  io.save("medley-3.chart", "three")
+  var desk = Desk.at_three()
+  expect desk.press("mi{down}{down}\rw").has("Saved medley-2.chart.")
+  expect io.list_names(".") == ["medley-1.chart", "medley-2.chart", "medley-3.chart"]
+  expect io.read_text("medley-1.chart") == "one" and io.read_text("medley-3.chart") == "three"
+
+  expect loading.load(["medley-2.chart"]).problems.is_empty()
+  text = io.read_text("medley-2.chart")
+  expect text.lines().filter_map(line => line.strip_prefix("# "))
+    == [0, 2, 5].map(row => medley_of_three[row][..])
+  var saved = Desk.new(text)
+  expect saved.press("").has("Medley: One / Two / Three C")
+  expect saved.press("A7 Gmaj7").has("Medley: One / Two / Three 1 11-12 A7 | Gmaj7")
+  expect saved.sheet("\r") == [
+    "1 1 | C6 | Am7 | Dm7 | G7 |",
+    "2 5 | Em7 | A7 | F#m7b5 | B7 |",
+    "9 | D6 | Em7 | A7 |",
+    "3 12 | Gmaj7 | C9 | C9 | Bm6 |",
+  ]
+}
+
+test "a medley that's been moved is saved as it's shown, in a new file each time" {
+  var desk = Desk.at_three()
+  expect desk.press("mw").has("Saved medley-1.chart.")
+  expect not desk.press("+").has("Saved medley-1.chart.")
+  expect desk.press("w").has("Saved medley-2.chart.")
+  lines = io.read_text("medley-2.chart").lines().map(line => copy line)
+  expect lines.has("Key: Db") and lines.has("| Db6 | Bbm7 | Ebm7 | Ab7 |")
+}
+
+test "if saving fails, it says why and keeps the medley" {
+  var desk = Desk.at_three()
+  Fs.free_bytes = 10
+  expect desk.press("mw").has("Couldn't save ./medley-1.chart: the disk is full.")
+  expect desk.sheet("") == medley_of_three and io.list_names(".").is_empty()
+  Fs.free_bytes = 10_000
+  expect desk.press("w").has("Saved medley-1.chart.")
+}
+
+test "a window that's too small for the medley still says what was saved" {
+  var desk = Desk.at_three((60, 4))
+  expect desk.press("mw")[..2] == [too_small, "Saved medley-1.chart."]
+}
+
+test "the help in a medley has its keys" {
+  var desk = Desk.at_three()
+  expect desk.press("m").last() == "+ higher - lower w save i instrument escape back ctrl+q quit"
 }

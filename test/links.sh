@@ -28,3 +28,10 @@ check "lib/basie/ lib" "lib/c.chart: $link" "$there" "$here"
 rm lib/basie
 ln -s "$PWD/other" lib/basie
 check "lib" "lib/basie: $link" "lib/c.chart: $link" "$here"
+
+# The program may save medleys in the working folder, and still follows a link that is named there.
+rm lib/basie lib/c.chart
+mkdir work
+ln -s ../lib work/book
+cd work
+check "book" "book/a.chart:2: H isn't a chord (in Here)"
