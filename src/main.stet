@@ -18,6 +18,9 @@ data Options { paths: List<cli.File> }
 
 Options is cli.Cli { paths as "PATH" }
 
+// The only way that the program writes is one that never changes a file that's already there.
+claim never uses files except [files.read, io.save_new]
+
 // How long the program has to finish after a signal such as SIGTERM.
 const time_to_stop = 5s
 
