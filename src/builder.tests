@@ -45,13 +45,13 @@ pub fn wander(edit rng: Rng, simplifies: Bool) -> Wandering {
   var app = App.new(library), joins = List<Join>()
   if simplifies { app.toggle_detail(library) }
   app.open_selected(library)
-  for _ in 0..rng.below(40) {
+  for _ in 0..20 + rng.below(100) {
     edit visit = app.trail[joins.size]
-    match rng.below(8) {
-      0 | 1 | 2 => visit.slide_match(library, :later)
-      3 => visit.slide_match(library, :earlier)
-      4 => visit.move_by(library, 1)
-      5 => if joins.pop() is not none { app.go_back() }
+    match rng.below(20) {
+      0..=4 => for _ in 0..=rng.below(4) { visit.slide_match(library, :later) }
+      5..=8 => for _ in 0..=rng.below(4) { visit.slide_match(library, :earlier) }
+      9 | 10 => visit.move_by(library, 1)
+      11 => if joins.pop() is not none { app.go_back() }
       else => if visit.stretch() is some(matched) and not visit.links.is_empty() {
         visit.selected_link = rng.below(visit.links.size)
         link = visit.links[visit.selected_link]
