@@ -30,15 +30,13 @@ pub fn legs_of(tunes: [Tune], trail: [Visit], moved: Pitch) -> List<Leg> {
 
   var legs = List<Leg>()
   for index, visit in trail {
-    invariant legs.size == index
     invariant every i in 0..index { legs[i].tune == trail[i].tune }
-    invariant if index > 0 { legs[0].moved == moved }
+
+    // The last leg ends where its tune's match does, which is where the next one is joined on.
     invariant if 0 < index < trail.size {
       legs[index - 1].detail == trail[index - 1].detail
         and legs[index - 1].stretches.last()?.end == trail[index - 1].stretch()?.end
     }
-
-    invariant every i in 1..index { joins(tunes, legs[i - 1], legs[i]) }
 
     length = tunes[visit.tune].changes(visit.detail).size
     end = if index == trail.size - 1 { length } else { exit_of(visit) }

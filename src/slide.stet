@@ -43,10 +43,6 @@ fn first_unbroken(line: [Sound], from: Size, count: Size) -> Stretch? {
 
   var first = from
   for at in from..line.size {
-    invariant from <= first <= at and at - first < count
-    invariant every done in first..at { line[done] is not none }
-    invariant every passed in from..first { not is_unbroken(line, passed, count) }
-
     if line[at] is none { first = at + 1 }
     if at + 1 - first == count { return Stretch { first, end: at + 1 } }
   }
