@@ -61,7 +61,11 @@ pub fn show(edit app: App, library: Library, window_columns: Size, window_rows: 
     app.follow_link(library)
   }
 
-  if ui.is_pressed(:char('m'), help: "medley") { app.open_medley() }
+  if ui.is_pressed(:char('m'), help: "medley") {
+    links_view.keep_scroll(edit app.trail[app.trail.size - 1])
+    app.open_medley()
+  }
+
   if ui.is_pressed(:char('i'), help: instrument_help) { app.dialog = :instruments }
   if ui.is_pressed(:escape, help: "back") { app.go_back() }
 }

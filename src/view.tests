@@ -709,3 +709,12 @@ test "the help in a medley has its keys" {
   var desk = Desk.at_three()
   expect desk.press("m").last() == "+ higher - lower w save i instrument escape back ctrl+q quit"
 }
+
+test "a list of links that was scrolled is as it was after the medley" {
+  var text = "Title: Alpha\n| Cdim | F7 | G6 |\n"
+  for number in 10..30 { text.add("Title: Tune {number}\n| F7 | G6 |\n") }
+  var desk = Desk.new(text)
+  tune = desk.press("Cdim\r{down.repeat(each(0, 12, 19))}{"\x1b[A".repeat(each(0, 2, 9))}")
+  _ = desk.press("m")
+  expect desk.press(escape) == tune
+}

@@ -16,6 +16,8 @@ pub type Visit {
   pub readonly current: Size = 0,
   pub readonly links: List<Link> = [],
   pub selected_link: Size = 0,
+  // The first link on the screen, while the medley is shown in the tune's place.
+  pub top_link: Size? = none,
   // The chart's first row on the screen, once the user has scrolled away from the match.
   pub top_row: Size? = none,
 }
@@ -70,5 +72,6 @@ fn Visit.go_to(edit self, library: Library, index: Size) {
   @current = index
   @links = links.find(library.tunes, @tune, @matches[index], @detail)
   @selected_link = 0
+  @top_link = none
   @top_row = none
 }
