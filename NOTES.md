@@ -74,6 +74,8 @@ None.
   repeat is still open, or their `Form` names a section that was cut off.
 - That goes for a heading at a chart's foot too, when the next title is missing, even if a second
   `Key:` follows. The chart loads with its warning and without that heading, which may be its `Form`.
+- In a window of fewer than 16 rows, a tune's help says `next` for `next match` and `part` for
+  `instrument`, to keep to one row.
 - `.` and `,` slide the match by one chord in playing order, past any place that has N.C. With no
   further place, nothing changes. With no match, either takes the first chord that isn't N.C.
 - A medley's first tune begins at its top, and each later one at the place that its link named,

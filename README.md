@@ -14,7 +14,8 @@ standard error. To search it, name it on the command line too.
 
 In the samples, type `dm7 g7 cmaj7`, press Tab to simplify the chords, and press Enter. After You've
 Gone opens where its B section leads back into A. Press `i` to see it as the trumpets would, and
-Enter to go on to a tune that continues the same way.
+Enter to go on to a tune that continues the same way. Then `m` shows the two as a medley, and `w`
+saves it.
 
 | In the list | |
 |-|-|
@@ -23,7 +24,7 @@ Enter to go on to a tune that continues the same way.
 | Up, Down, Enter | choose a tune and open it |
 | Escape | clear the chords |
 | Ctrl-O | see which charts couldn't be read, and why |
-| Ctrl-Q | quit, here or in a tune |
+| Ctrl-Q | quit, here or on any other screen |
 
 | In a tune | |
 |-|-|
@@ -40,6 +41,26 @@ lower it has them. `+ match` means that it arrives there by the matched chords t
 
 If the window has no room for a row of the chart, and a link where there are any, it says that it's
 too small until you enlarge it. 80 by 16 is large enough.
+
+## Making a medley
+The medley is the tunes that you came through to reach this one, and this one. The first begins at
+its top, and each later one at the place that its link named. Each is played to the end of the match
+that you left it from, going on from its top if need be, and the last is played to its end. Each
+later tune is moved so that it comes in where the one before was heading.
+
+| In a medley | |
+|-|-|
+| `+`, `-` | move it all a semitone, until you're back in the list |
+| `i` | choose the instrument |
+| `w` | save it in the working folder, as `medley-1.chart` or the lowest number that's free |
+| Page Up, Page Down | scroll it |
+| Escape | go back to the tune |
+
+It's saved in concert pitch, as a chart that can be searched like any other. A medley of more than
+100,000 chords, held ones included, is neither shown nor saved.
+
+Since the program may write files with those names, it won't read a link in the working folder
+that's called `medley-*.chart` and leads out of it, even if you name the link. Name its target.
 
 ## Writing a chart
 Charts are UTF-8 text, in concert pitch. A file may hold many, and each begins with its title.
@@ -94,13 +115,19 @@ These are proved, for a query and charts that have been read and accepted:
 - Moving the query to another key, or respelling its roots and bass notes, finds the same places,
   with exact or simplified chords.
 - A held chord counts once, in a tune and in a query.
-- The chord that's worked out for an instrument sounds as the chord in the chart. Once transposed,
-  it has no E#, B#, Cb, Fb or double accidental. If the chart has a `Key`, no other spelling of a
-  transposed part's key has fewer sharps or flats.
+- The chord that's worked out for an instrument sounds as the chord in the chart, moved as far as
+  its tune is in a medley. Once transposed or moved, it has no E#, B#, Cb, Fb or double accidental.
+  If the chart has a `Key`, no other spelling of such a part's key has fewer sharps or flats.
 - Another tune is linked, once, just when it has the next two chords, or the matched chords and the
   next one. The link's place has the most of the next chords, and in a tie, one with `+ match` wins.
   Its count, its `+ match`, its semitones and the order of the links are right.
 - No tune plays more than 100,000 chords. That's checked as each chart is loaded.
+- The place that's found for a match to slide to is the nearest in that direction with as many chords
+  and no N.C., and one is found if there is one.
+- Each tune of a medley is moved so that the chord where it's entered has the root that the tune
+  before would have played next, however many are joined. Which chords it's entered and left at, and
+  writing out its bars, are only tested.
+- The program writes files only by `io.save_new`, which refuses a name that's taken.
 
 The proofs take as given the pitch and name of each note and instrument, the signature of each key,
 and the families above. They don't rule out a panic, or that a sound chart is refused.
@@ -111,4 +138,7 @@ and chord names, following a link, and all that's on the screen. Playing order, 
 links and the screen's highlights are compared with plain models, on generated charts that have
 forms, repeats, shared endings, `/`, `%`, N.C. and bass notes. Transposed names are read back, on
 every root and for every instrument. Generated tunes are scrolled through in windows of many sizes,
-to see every chord. The built program is run on 5,000 tunes, and on a folder that has links.
+to see every chord. Medleys are built by random slides and links, compared with a plain model for
+any instrument, and written as charts that have to load with the same bars and chords. Saving is
+tried on a disk that's full, and on one that fails at each step. The built program is run on 5,000
+tunes, on a folder that has links, and on a medley of 100,000 chords.
