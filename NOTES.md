@@ -1,7 +1,10 @@
 # Notes
 
 ## Open questions
-None.
+- **What should a saved part be, when the program is given it or its folder?** The ticket doesn't
+  say. Read as it's written, it would pass for concert pitch and be transposed twice, against rules
+  6 and 10. So we assume that it's read back into concert pitch. It's then a tune of its own, listed
+  beside the concert chart under the same title, and the two link to each other.
 
 ## Rules that must always hold
 1. Typing my chords in another key finds the same tunes, at the same bars.
@@ -16,7 +19,9 @@ None.
    however many I join, and for any instrument.
 10. A saved medley loads with no problem or warning, and plays just the bars and chords that I was
     shown in concert pitch.
-11. Saving never changes a file that's already there.
+11. Saving a medley or a part never changes a file that's already there.
+12. A saved part has just the bars and chords that I was shown for that instrument, spelled the same
+    way.
 
 ## Other rules
 - A linked tune needn't have the searched chords. It's listed if it has at least the next two
@@ -88,8 +93,13 @@ None.
 - `+` and `-` move the whole medley, until I'm back in the list. A tune's own screen isn't moved.
 - A medley of more than 100,000 chords is neither shown nor saved. As in a tune, held chords and
   N.C. count.
-- A medley is saved in concert pitch, as `medley-N.chart` in the working folder. N is the lowest
+- `w` saves a medley in concert pitch, as `medley-N.chart` in the working folder. N is the lowest
   number that no file, folder or link has. Its sections are named 1, 2 and so on. It joins the
   library only when the program is next given it.
-- If saving fails, I'm told why, no partial file is left, and I keep the medley. `w` also works in a
-  window that's too small.
+- `p` saves the chosen instrument's part in the same way, as `medley-Bb-N.chart` and so on, with each
+  instrument numbered by itself. Its key, chords and comments are those on the screen, and below its
+  title is a line such as `For: Bb instruments`. In concert pitch, `p` does just what `w` does.
+- A chart with that line above its music is moved to concert pitch as it's loaded, and spelled as a
+  part would be, from its whole chart. `For:` with any other words is an unknown heading.
+- If saving fails, I'm told why, no partial file is left, and I keep the medley. `w` and `p` also
+  work in a window that's too small.
