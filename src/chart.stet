@@ -1,6 +1,7 @@
 // Chord charts as they're written. README.md describes the format.
 import unicode
 import ./chord { Chord }
+import ./instrument { Instrument }
 
 // A time through a repeat. The limit keeps a slip such as x4000000000 from using up the memory.
 pub type Pass = Int where 1 <= it <= 99
@@ -220,8 +221,10 @@ type Reader {
   headings: Set<Text> = Set(),
   // The line of a |: whose first bar hasn't been read yet.
   opening: Size? = none,
+  written_for: Instrument = :concert,
 }
 
+// The result is in concert pitch, even if the source is a player's part.
 pub fn parse(source: Source) -> Chart {
   if source.title() is none and source.lines.first() is some(first) {
     fail Mistake { line: first.number, message: "a chart begins with Title: and a name" }
@@ -237,7 +240,7 @@ pub fn parse(source: Source) -> Chart {
   if reader.opening is some(line) { fail Mistake { line, message: "no bar follows this |:" } }
   reader.check_last_section()
   if reader.chart.bars.is_empty() { fail reader.mistake("this chart has no bars") }
-  reader.chart
+  reader.written_for.in_concert_pitch(take reader.chart)
 }
 
 fn Reader.mistake(self, message: Str) -> Mistake { Mistake { line: @line, message } }
@@ -272,6 +275,7 @@ fn Reader.read_heading(edit self, name: Str, value: Str) {
     "composer" => @chart.composer = value
     "key" => @chart.key = chord.parse(value) else fail @mistake("write a key as in Bb or Gm")
     "form" => @chart.form = Form { names: section_names(value), line: @line }
+    "for" if Instrument.from_readers(value) is some(named) => @written_for = named
     else => fail @mistake("the headings are Title, Composer, Key and Form, not {name}")
   }
 }

@@ -45,6 +45,7 @@ test "a mistake is explained" {
     ("Key: C", "this chart has no bars"),
     ("Key: C major", "write a key as in Bb or Gm"),
     ("Tempo: 120", "the headings are Title, Composer, Key and Form, not tempo"),
+    ("For: H instruments", "the headings are Title, Composer, Key and Form, not for"),
     ("Key: C\nKey: D", "this chart already has a key"),
     ("C F G", "bars go between | signs"),
     ("| C |  | G |", "a bar is empty: write / to hold the chord, or N.C."),

@@ -1,5 +1,5 @@
 // Writes chords out for a transposing instrument.
-import ./chart { Chart }
+import ./chart { Bar, Chart, Slot }
 import ./chord { Chord }
 import ./note { Note, Pitch, pitch_of }
 import ./quality
@@ -20,8 +20,15 @@ pub table Instrument | key: Str | sounds: Pitch | players: Str {
   b                  | "B"      | 11            | "guitar tuned a semitone down"
 }
 
+// Who a part is for, as it says on the screen and in its file.
+pub fn Instrument.readers(self) -> Text { "{@key} instruments" }
+
+pub fn Instrument.from_readers(text: Str) -> Instrument? {
+  Instrument.all.first_where(instrument => instrument.readers() == text)
+}
+
 pub fn Instrument.heading(self) -> Text {
-  if self is :concert { "Concert pitch" } else { "For {@key} instruments" }
+  if self is :concert { "Concert pitch" } else { "For {@readers()}" }
 }
 
 // D is the middle of the natural notes on the line of fifths.
@@ -123,3 +130,16 @@ fn Part.write_note(self, concert: Note) -> Note {
 }
 
 pub fn Part.name_of(self, chord: Chord) -> Text { @write(chord).name() }
+
+// Returns what's heard when this instrument plays a chart as it's written.
+pub fn Instrument.in_concert_pitch(self, take written: Chart) -> Chart {
+  if self is :concert { return written }
+  heard = Part.new(written, :concert, @sounds)
+  bars =
+    written.bars.map(bar => Bar { ..bar, slots: bar.slots.map(slot => heard.write_slot(slot)) })
+  Chart { ..written, key: written.key.map(key => heard.write(key)), bars }
+}
+
+fn Part.write_slot(self, slot: Slot) -> Slot {
+  if slot is :chord(chord) { :chord(@write(chord)) } else { slot }
+}

@@ -85,3 +85,16 @@ test "a moved tune is spelled as the part that's as far from the chart" {
 test "a moved tune is respelled even where the instrument reads it at the chart's pitch" {
   expect written("C# E#m7", :b_flat, "Key: C#", moved: 10) == "Db Fm7"
 }
+
+test "a chart that says who it's for is read in concert pitch" {
+  part = "For: Bb instruments\nKey: D\n|: D6 / Bm7/F# | % :| N.C. | Eb7(b9) |"
+  concert = "# The same lines\nKey: C\n|: C6 / Am7/E | % :| N.C. | Db7(b9) |"
+  expect tune_of(part).chart == tune_of(concert).chart
+}
+
+test "a C in any instrument's part is read as the note that it's named for" {
+  instrument = each(Instrument.all)
+  chart = tune_of("For: {instrument.key} instruments\n| C |").chart
+  expect chart.bars[0].slots[0] is :chord(chord)
+    and chord.root.pitch() == note.parse(instrument.key)?.pitch()
+}
