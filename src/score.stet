@@ -10,7 +10,7 @@ import ./tune { Beat, Tune }
 // One tune's bars, and what's written above them.
 pub data Passage { caption: Text, warning: Text?, bars: List<Bar> }
 
-pub data Score { title: Text, key: Chord?, passages: List<Passage> }
+pub data Score { title: Text, instrument: Instrument, key: Chord?, passages: List<Passage> }
 
 pub data TooLong { chords: Int }
 
@@ -29,7 +29,8 @@ pub fn Score.new(tunes: [Tune], legs: [Leg], instrument: Instrument) -> Score {
 
   if chords > max_chords_played { fail TooLong { chords } }
   titles = legs.map(leg => tunes[leg.tune].chart.title)
-  var score = Score { title: "Medley: {titles.join(" / ")}", key: none, passages: [] }
+  title = "Medley: {titles.join(" / ")}"
+  var score = Score { title, instrument, key: none, passages: [] }
   for index, leg in legs {
     tune = tunes[leg.tune]
     part = Part.new(tune.chart, instrument, leg.moved)
@@ -82,6 +83,9 @@ const bars_per_line = 4
 // ] in it, or come twice.
 pub fn Score.chart_text(self) -> Text {
   var text = "Title: {@title}\n"
+
+  // This is a heading and not a comment, so that a part is never loaded as if in concert pitch.
+  if @instrument is not :concert { text.add("For: {@instrument.readers()}\n") }
   if @key is some(key) { text.add("Key: {key.name()}\n") }
   for index, passage in @passages {
     text.add("\n# {passage.caption}\n")

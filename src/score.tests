@@ -177,8 +177,53 @@ test "a medley loads again whatever its tunes are called" (choices: List<u8>, ot
   expect reloaded(score_of(builder)).chart.sections.size == 2
 }
 
+const odd_chords = "Bb#5 C#b9 Fbb6/9/E# G♯ø B##Δ/Cb Eb7(b9,#11) Ab♭13 Co7 D-7 F#+ Bb#11/D"
+
 test "a medley loads again whatever its chords and its key, however far it's moved" {
-  chords = "Bb#5 C#b9 Fbb6/9/E# G♯ø B##Δ/Cb Eb7(b9,#11) Ab♭13 Co7 D-7 F#+ Bb#11/D"
-  builder = Builder.new("Title: A\nKey: {each("Cb", "G#m", "Bb#5")}\n| {chords} |", "")
+  builder = Builder.new("Title: A\nKey: {each("Cb", "G#m", "Bb#5")}\n| {odd_chords} |", "")
   _ = reloaded(score_of(builder, :concert, each(0..12)))
+}
+
+test "a part says who it's for, and has that instrument's key, comments and chords" {
+  builder = Builder.new("Title: A\nKey: Eb\n| Eb / Cm7/G | N.C. |\nSolos here", "")
+  expect score_of(builder, :e_flat, 2).chart_text().lines() == [
+    "Title: Medley: A",
+    "For: Eb instruments",
+    "Key: D",
+    "",
+    "# A · bars 1-2 · up 2 · in D",
+    "# This chart may be cut short: it was read only up to line 4.",
+    "[1]",
+    "| D / Bm7/F# | N.C. |",
+  ]
+}
+
+// Checks that a part loads as the concert chart does, but for its spelling.
+fn expect_part_in_concert_pitch(builder: Builder, instrument: Instrument, moved: Pitch) {
+  text = score_of(builder, instrument, moved).chart_text()
+  library = Library.new([ChartFile { name: "part.chart", text }])
+  expect library.problems.is_empty() and library.tunes.size == 1
+  (part, concert) = (library.tunes[0], reloaded(score_of(builder, :concert, moved)))
+  expect part.chart.title == concert.chart.title and part.steps == concert.steps
+  expect part.chart.key?.harmony() == concert.chart.key?.harmony()
+  expect sounded(part.chart.bars, :concert) == sounded(concert.chart.bars, :concert)
+  expect part.chart.sections.map(section => (section.name, section.first_bar))
+    == concert.chart.sections.map(section => (section.name, section.first_bar))
+}
+
+test "any part of a medley of generated charts loads in concert pitch" (
+  seed: u64,
+  simplifies: Bool,
+  instrument: Instrument,
+  moved: Pitch,
+) {
+  var rng = random.new(seed)
+  expect_part_in_concert_pitch(wander(edit rng, simplifies).builder, instrument, moved)
+}
+
+test "every instrument's part loads in concert pitch, whatever its chords and its key" {
+  builder = Builder.new("Title: A\nKey: {each("Cb", "G#m", "Bb#5")}\n| {odd_chords} |", "")
+  for instrument in Instrument.all {
+    for moved in 0..12 { expect_part_in_concert_pitch(builder, instrument, moved) }
+  }
 }
