@@ -74,9 +74,10 @@ pub fn App.score(self, library: Library, instrument: Instrument) -> Score {
   Score.new(library.tunes, medley.legs_of(library.tunes, @trail, @medley_moved), instrument)
 }
 
-pub fn App.save_medley(edit self, library: Library) {
-  concert = @score(library, :concert) catch _ { panic("only a medley that's shown can be saved") }
-  save = Save.saved(saving.save_medley(concert.chart_text())) catch e { Save.failed(e.unquoted()) }
+pub fn App.save_medley(edit self, library: Library, instrument: Instrument) {
+  written = @score(library, instrument) catch _ { panic("only a medley that's shown can be saved") }
+  text = written.chart_text()
+  save = Save.saved(saving.save_medley(text, instrument)) catch e { Save.failed(e.unquoted()) }
   if edit @medley is some(screen) { screen.last_save = save }
 }
 

@@ -35,7 +35,8 @@ pub fn show(edit app: App, library: Library, window_columns: Size, window_rows: 
   if not has_room { sheet_view.too_small(window_columns, window_rows, notice) }
   if ui.is_pressed(:char('+'), help: "higher") { app.move_medley(1) }
   if ui.is_pressed(:char('-'), help: "lower") { app.move_medley(-1) }
-  if ui.is_pressed(:char('w'), help: "save") { app.save_medley(library) }
+  if ui.is_pressed(:char('w'), help: "save") { app.save_medley(library, :concert) }
+  if ui.is_pressed(:char('p'), help: "save part") { app.save_medley(library, app.instrument) }
   if ui.is_pressed(:char('i'), help: "instrument") { app.dialog = :instruments }
   if ui.is_pressed(:escape, help: "back") { app.go_back() }
 }

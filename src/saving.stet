@@ -1,12 +1,16 @@
-// Saves a medley's chart in the working folder.
+// Saves a medley's chart, or a player's part of it, in the working folder.
 import io
+import ./instrument { Instrument }
 
-// Saves it whole or not at all, under the lowest number that's free, and returns the file's name.
-pub fn save_medley(text: Str) -> Text {
+// Saves it whole or not at all, under the lowest number that's free for the instrument, and returns
+// the file's name.
+pub fn save_medley(text: Str, instrument: Instrument = :concert) -> Text {
+  prefix = if instrument is :concert { "" } else { "{instrument.key}-" }
   var number = 0
   loop {
     number += 1
-    io.save_new("medley-{number}.chart", text) catch io.Error { reason: :exists, .. } { continue }
-    return "medley-{number}.chart"
+    label = "{prefix}{number}"
+    io.save_new("medley-{label}.chart", text) catch io.Error { reason: :exists, .. } { continue }
+    return "medley-{label}.chart"
   }
 }

@@ -20,6 +20,16 @@ test "a medley takes the lowest number that's free, and changes no other file" (
   }
 }
 
+test "each instrument's parts are numbered by themselves" {
+  for number in 1..=2 {
+    names = Instrument.all.map(instrument => save_medley("{instrument.key} {number}", instrument))
+    expect names == " Bb- Eb- F- G- A- D- Db- Ab- E- Gb- B-".split(' ')
+      .map(prefix => "medley-{prefix}{number}.chart")
+  }
+
+  expect io.list_names(".").size == 24 and io.read_text("medley-B-1.chart") == "B 1"
+}
+
 test "a folder's name is taken, and so is that of a link, even if it leads nowhere" {
   io.make_folders("medley-1.chart")
   file_details.make_symlink("gone", "medley-2.chart")
@@ -40,12 +50,13 @@ test "a full disk leaves no file" {
 }
 
 test "whichever step of a save fails, no partial file is left" {
-  io.save("medley-1.chart", "old")
+  (instrument, stem) = each((Instrument.concert, "medley"), (Instrument.b_flat, "medley-Bb"))
+  io.save("./{stem}-1.chart", "old")
   Fs.failing_changes = [each(0..14)]
-  name = save_medley("new") catch _ { "" }
+  name = save_medley("new", instrument) catch _ { "" }
   left = io.list_names(".").map(file => (file, io.read_text("./{file}")))
-  expect left[0] == ("medley-1.chart", "old")
+  expect left[0] == ("{stem}-1.chart", "old")
 
   // If only the folder's last sync fails, the file is there, and whole.
-  expect (name == "" and left.size == 1) or left[1..] == [("medley-2.chart", "new")]
+  expect (name == "" and left.size == 1) or left[1..] == [("{stem}-2.chart", "new")]
 }

@@ -1,4 +1,4 @@
-// Saves medleys from the built program, which alone has the limits in package.stet.
+// Saves medleys and parts from the built program, which alone has the limits in package.stet.
 import file_details
 import io
 import ./driver
@@ -22,6 +22,22 @@ fn save_beside_other_files() {
   driver.run("medley-4.chart", [("", "Medley: After You've Gone / Avalon"), ("\r", "27 | Bb6")])
 }
 
+// A part is shown in concert pitch when it's loaded, and as it was saved for its own instrument.
+fn save_parts() {
+  io.save("medley-Bb-1.chart", "mine")
+  driver.run(none, [
+    ("", "14 tunes"),
+    ("dm7 g7 cmaj7\t\r\rmi\x1b[B\rp", "Saved medley-Bb-2.chart."),
+    ("i\x1b[B\rp", "Saved medley-Eb-1.chart."),
+  ])
+  if io.read_text("medley-Bb-1.chart") != "mine" { panic("a file was changed") }
+  driver.run("medley-Bb-2.chart", [
+    ("", "Medley: After You've Gone / Avalon"),
+    ("\r", "27 | Bb6"),
+    ("i\x1b[B\r", "27 | C6"),
+  ])
+}
+
 // The longest medley has 100,000 chords, and here each is a bar.
 fn save_the_longest() {
   vamp = "| Am | Bm |\n".repeat(24_999)
@@ -31,11 +47,15 @@ fn save_the_longest() {
     ("Cdim\r\rm", "of 100000."),
     ("+", "up 1"),
     ("w", "Saved medley-7.chart."),
+    ("i\x1b[B\rp", "Saved medley-Bb-3.chart."),
   ])
-  driver.run("medley-7.chart", [("", "Medley: A / B"), ("\r", "of 100000.")])
+  for name in ["medley-7.chart", "medley-Bb-3.chart"] {
+    driver.run(name, [("", "Medley: A / B"), ("\r", "of 100000.")])
+  }
 }
 
 fn main() {
   save_beside_other_files()
+  save_parts()
   save_the_longest()
 }
