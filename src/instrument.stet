@@ -131,8 +131,22 @@ fn Part.write_note(self, concert: Note) -> Note {
 
 pub fn Part.name_of(self, chord: Chord) -> Text { @write(chord).name() }
 
+// Whether a player of this instrument who reads `written` sounds `concert`.
+spec fn Instrument.plays_as(self, written: Slot, concert: Slot) -> Bool {
+  :chord(chord) = written else return concert == written
+  concert is :chord(heard) and heard.harmony() == chord.harmony().up(@sounds)
+}
+
 // Returns what's heard when this instrument plays a chart as it's written.
 pub fn Instrument.in_concert_pitch(self, take written: Chart) -> Chart {
+  claim result.bars.size == (old written).bars.size
+  claim every i in 0..result.bars.size {
+    result.bars[i].slots.size == (old written).bars[i].slots.size
+      and every j in 0..result.bars[i].slots.size {
+        @plays_as((old written).bars[i].slots[j], result.bars[i].slots[j])
+      }
+  }
+
   if self is :concert { return written }
   heard = Part.new(written, :concert, @sounds)
   bars =
