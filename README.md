@@ -14,8 +14,8 @@ standard error. To search it, name it on the command line too.
 
 In the samples, type `dm7 g7 cmaj7`, press Tab to simplify the chords, and press Enter. After You've
 Gone opens where its B section leads back into A. Press `i` to see it as the trumpets would, and
-Enter to go on to a tune that continues the same way. Then `m` shows the two as a medley, and `w`
-saves it.
+Enter to go on to a tune that continues the same way. Then `m` shows the two as a medley, `w` saves
+it, and `p` saves the trumpets' part.
 
 | In the list | |
 |-|-|
@@ -53,11 +53,17 @@ later tune is moved so that it comes in where the one before was heading.
 | `+`, `-` | move it all a semitone, until you're back in the list |
 | `i` | choose the instrument |
 | `w` | save it in the working folder, as `medley-1.chart` or the lowest number that's free |
+| `p` | save the chosen instrument's part there, as `medley-Bb-1.chart`, `medley-Eb-1.chart` and so on |
 | Page Up, Page Down | scroll it |
 | Escape | go back to the tune |
 
-It's saved in concert pitch, as a chart that can be searched like any other. A medley of more than
-100,000 chords, held ones included, is neither shown nor saved.
+`w` saves it in concert pitch, whatever the instrument, as a chart that can be searched like any
+other. A medley of more than 100,000 chords, held ones included, is neither shown nor saved.
+
+A part is for printing and handing out. It has the chords and the key that are on the screen, says
+who it's for below its title, and takes the lowest number that's free for its instrument. In concert
+pitch, `p` does just what `w` does. If you give the program a part, or a folder that has one, it's
+read back into concert pitch, and listed as a tune of its own.
 
 Since the program may write files with those names, it won't read a link in the working folder
 that's called `medley-*.chart` and leads out of it, even if you name the link. Name its target.
@@ -84,6 +90,8 @@ Charts are UTF-8 text, in concert pitch. A file may hold many, and each begins w
 - `/` holds the chord, `%` plays the last bar again, and `N.C.` is a break.
 - A blank between two bar lines on one line is refused as an empty bar, with or without repeat dots.
   Only the gap in `:| |:` is no bar, however wide it is, so a bar left blank there can't be noticed.
+- A saved part has a line such as `For: Bb instruments` above its music. Its chords and its key are
+  then as those instruments read them. Without that line, it would be taken for concert pitch.
 - The usual symbols are read, such as `C-7`, `Cmi7`, `CΔ`, `Cø`, `C°7`, `C+`, `C7alt`, `C9sus`,
   `Cm(maj7)`, `C7(b9,#11)` and `C/E`.
 
@@ -127,6 +135,8 @@ These are proved, for a query and charts that have been read and accepted:
 - Each tune of a medley is moved so that the chord where it's entered has the root that the tune
   before would have played next, however many are joined. Which chords it's entered and left at, and
   writing out its bars, are only tested.
+- Moving a part to concert pitch gives each bar the chords that its player would sound. Reading who
+  it's for, and moving its key, are only tested.
 - The program writes files only by `io.save_new`, which refuses a name that's taken.
 
 The proofs take as given the pitch and name of each note and instrument, the signature of each key,
@@ -139,6 +149,7 @@ links and the screen's highlights are compared with plain models, on generated c
 forms, repeats, shared endings, `/`, `%`, N.C. and bass notes. Transposed names are read back, on
 every root and for every instrument. Generated tunes are scrolled through in windows of many sizes,
 to see every chord. Medleys are built by random slides and links, compared with a plain model for
-any instrument, and written as charts that have to load with the same bars and chords. Saving is
-tried on a disk that's full, and on one that fails at each step. The built program is run on 5,000
-tunes, on a folder that has links, and on a medley of 100,000 chords.
+any instrument, and written as charts that have to load with the same bars and chords. Their saved
+parts are compared with the screen, and have to load in concert pitch. Saving is tried on a disk
+that's full, and on one that fails at each step. The built program is run on 5,000 tunes, on a
+folder that has links, and on a medley of 100,000 chords and its part.
