@@ -829,8 +829,13 @@ test "any saved part has just the comments, bars and chords that are on the scre
   rows = desk.sheet("mp")
   [name] = io.list_names(".") else panic("p saves one file")
   lines = saved_lines(name)
-  expect lines.filter_map(line => line.strip_prefix("# ").map(comment => copy comment))
-    == rows.filter(row => not row.has('|'))
+
+  // A long caption takes several rows of the screen, and one line of the file.
+  captions = rows.split_where(row => row.has('|')).filter_map(run => {
+    if run.is_empty() { none } else { some(run.join(" ")) }
+  })
+
+  expect lines.filter_map(line => line.strip_prefix("# ").map(comment => copy comment)) == captions
   expect bars_in(lines) == bars_in(rows.filter_map(row => row.cut('|').1.map(bars => "|{bars}")))
 }
 
