@@ -112,44 +112,48 @@ A missing title with no heading after it can't be noticed, so the two tunes load
 | Cmaj7#5 | Caug |
 
 ## What's proved, and what's tested
-These are proved, for a query and charts that have been read and accepted:
+The proofs begin once your chords and charts have been read, and end before anything is drawn or
+written to a file. These are proved:
 - Bars are played in the order that their repeats, endings and form call for, and every written bar
   is played. A tune is searched as the chords of those bars, with `/` and `%` filled in. The rules
-  that this is proved against are in src/performance.stet, which reads a chart as a player does.
+  for that are in src/performance.stet, which reads a chart as a player does.
 - A search finds every place where a tune has the chords in some key, and no other place. It lists
   just the tunes that have such a place, each once.
-- The bars and chords that are picked out for a match are just those played during it, from where
-  its first chord begins to where its last one ends.
-- Moving the query to another key, or respelling its roots and bass notes, finds the same places,
-  with exact or simplified chords.
-- A held chord counts once, in a tune and in a query.
-- The chord that's worked out for an instrument sounds as the chord in the chart, moved as far as
-  its tune is in a medley. Once transposed or moved, it has no E#, B#, Cb, Fb or double accidental.
-  If the chart has a `Key`, no other spelling of such a part's key has fewer sharps or flats.
+- A match covers just the bars and chords that are played from where its first chord begins to where
+  its last one ends.
+- Typing the chords in another key, or with flats for sharps, finds the same places, with exact or
+  simplified chords.
+- A held chord counts once, in a tune and in what you type.
+- A chord that's transposed for an instrument sounds as the chart's chord does, or as much higher or
+  lower as it's been moved. Once transposed or moved, it has no E#, B#, Cb, Fb or double accidental.
+  If the chart has a `Key`, the new key is spelled with the fewest sharps or flats, as Db and not C#.
 - Another tune is linked, once, just when it has the next two chords, or the matched chords and the
-  next one. The link's place has the most of the next chords, and in a tie, one with `+ match` wins.
-  Its count, its `+ match`, its semitones and the order of the links are right.
+  next one. The link goes to the place that has the most of the next chords, and in a tie, to one
+  with `+ match`. Its count, its `+ match`, its semitones and the order of the links are right.
 - No tune plays more than 100,000 chords. That's checked as each chart is loaded.
-- The place that's found for a match to slide to is the nearest in that direction with as many chords
-  and no N.C., and one is found if there is one.
-- Each tune of a medley is moved so that the chord where it's entered has the root that the tune
-  before would have played next, however many are joined. Which chords it's entered and left at, and
-  writing out its bars, are only tested.
-- Moving a part to concert pitch gives each bar the chords that its player would sound. Reading who
-  it's for, and moving its key, are only tested.
-- The program writes files only by `io.save_new`, which refuses a name that's taken.
+- A match slides to the nearest place in that direction that has as many chords and no N.C. It stays
+  only if there's none.
+- Each tune of a medley comes in on the root that the tune before would have played next, however
+  many you join. Choosing where each tune begins and ends, and writing out its bars, are only tested.
+- When a part is loaded, each bar gets the chords that its player would sound. Reading who it's for,
+  moving its key and keeping its repeats are only tested.
+- The program writes files only by the standard library's `io.save_new`, which is trusted to leave
+  alone a file that's already there. On some shared folders, that can't protect a file that another
+  program makes under the same name at the same moment.
 
 The proofs take as given the pitch and name of each note and instrument, the signature of each key,
-and the families above. They don't rule out a panic, or that a sound chart is refused.
+and the table of simplified chords above. They don't rule out a crash, or a good chart being refused.
 
-Those are only tested, and so are these: reading symbols and charts, refusing a faulty chart and
-keeping its neighbors, loading files, a part's key if the chart gives none, writing out bar numbers
-and chord names, following a link, and all that's on the screen. Playing order, matches, bar numbers,
-links and the screen's highlights are compared with plain models, on generated charts that have
-forms, repeats, shared endings, `/`, `%`, N.C. and bass notes. Transposed names are read back, on
-every root and for every instrument. Generated tunes are scrolled through in windows of many sizes,
-to see every chord. Medleys are built by random slides and links, compared with a plain model for
-any instrument, and written as charts that have to load with the same bars and chords. Their saved
-parts are compared with the screen, and have to load in concert pitch. Saving is tried on a disk
-that's full, and on one that fails at each step. The built program is run on 5,000 tunes, on a
-folder that has links, and on a medley of 100,000 chords and its part.
+All the rest is only tested. That includes reading chords, charts and folders, refusing a faulty
+chart and keeping its neighbors, spelling a part if the chart has no `Key`, following a link, all
+that's on the screen, and **that a saved medley or part has what the screen showed**.
+- Playing order, matches, bar numbers, links and highlights are compared with simple models, on
+  generated charts that have forms, repeats, shared endings, `/`, `%`, N.C. and bass notes.
+- Transposed chord names are read back, on every root and for every instrument.
+- Generated tunes are scrolled through in windows of many sizes, to see every chord.
+- Medleys are built by random slides and links, and compared with a simple model for any instrument.
+  Once saved, they have to load with the same bars and chords. Their saved parts are compared with
+  the screen, and have to load in concert pitch.
+- Saving is tried on a disk that's full, and on one that fails at each step.
+- The built program is run on 5,000 tunes, on a folder that has links, and on a medley of 100,000
+  chords and its part.
