@@ -1,3 +1,7 @@
+import ./chord { Detail }
+import ./excerpt
+import ./fixtures { pattern_of }
+
 fn titles(library: Library) -> List<Text> { library.tunes.map(tune => tune.chart.title) }
 
 test "a mistake is named with its line, and costs only its own chart" {
@@ -277,4 +281,49 @@ test "a blank bar beside a repeat sign is refused, and costs only its own chart"
   expect titles(library) == ["Opener"]
   expect library.problems
     == ["set.chart:2: a bar is empty: write / to hold the chord, or N.C. (in Blank)"]
+}
+
+test "a chord outside the bar lines is refused, and costs only its own chart" {
+  before = "has no bar line before it: begin the line with |, or name a section as in [A]"
+  after = "has no bar line after it: end the line with |"
+  (bars, message) = each(
+    ("A | Dm7 | G7 |", "A {before}"),
+    ("| Dm7 | G7 | C", "C {after}"),
+    ("Dm7 | G7 | C", "Dm7 {before}"),
+    ("[A] Dm7 | G7 |", "Dm7 {before}"),
+    ("|: Dm7 | G7 :| x3 C", "C {after}"),
+    ("| Dm7 | G7 | %", "% {after}"),
+  )
+  library = library_of("Title: Margin\n{bars}\n{opener}")
+  expect titles(library) == ["Opener"]
+  expect library.problems == ["set.chart:2: {message} (in Margin)"]
+}
+
+// Returns the title and the bars of each match.
+fn matches(library: Library, symbols: Str, detail: Detail = :exact) -> List<Text> {
+  library.tunes.flat_map(tune => {
+    tune.find(pattern_of(symbols, detail), detail)
+      .map(stretch => "{tune.chart.title} {excerpt.bar_numbers(tune, stretch, detail)}")
+  })
+}
+
+// Returns how many bars the only tune has, which has to have loaded with no problem or warning.
+fn sound_bars(library: Library) -> Size {
+  expect library.problems.is_empty() and library.tunes.size == 1
+  expect library.tunes[0].chart.warning() is none
+  library.tunes[0].chart.bars.size
+}
+
+test "a section's name, a count and a repeat sign may be outside the bar lines" {
+  library = library_of("""
+    Title: Sound
+    [Intro] |: F6 | D7 :| x3
+    [A]
+    |:
+    | Dm7 | G7 |
+    |1. A7 :|
+    |2. Cmaj7 |]
+    """)
+  expect sound_bars(library) == 6
+  expect matches(library, "Dm7 G7 Cmaj7") == ["Sound 3-4, 6 (2nd time)"]
 }
