@@ -1,3 +1,5 @@
+import ./sheet
+
 fn read(bars: Str) -> Chart { parse(split("Title: Test\n" + bars)[0]) }
 
 fn first_chords(chart: Chart) -> Text {
@@ -103,4 +105,42 @@ test "a repeat sign may be alone at either end of a line" {
   chart = read(each("| C |:\nD | E :|", "| C\n|:\n| D | E |\n:|", "| C |: D | E\n:| x2"))
   expect chart.bars.map(bar => (bar.opens_repeat, bar.closes_repeat))
     == [(false, false), (true, false), (false, true)]
+}
+
+const bar_lines = ["|", "|:", ":|", "|]"]
+const slot_words = ["C", "/", "%", "N.C."]
+
+// Returns every line of up to five of these words that has a bar line.
+fn lines_from(words: [Str]) -> List<List<Str>> {
+  var all = List<List<Str>>(), longest: List<List<Str>> = [[]]
+  for _ in 0..5 {
+    longest = longest.flat_map(line => words.map(word => line + [word]))
+    all += longest.filter(line => line.any(word => bar_lines.has(word)))
+  }
+
+  all
+}
+
+// Returns the bars that a player sees in a line, or none if some of its music is in no bar.
+fn bars_seen(line: [Str]) -> List<Text>? {
+  gaps = line
+    .split_where(word => bar_lines.has(word))
+    .map(gap => gap.filter(word => slot_words.has(word)).join(" "))
+  if gaps[0] != "" or gaps[gaps.size - 1] != "" { return none }
+  gaps.filter(gap => gap != "")
+}
+
+test "a line that's read has just the bars between its bar lines, and no music outside them" {
+  for line in lines_from(bar_lines[..] + slot_words[..] + ["[A]", "x3", "1."]) {
+    text = line.join(" ")
+    chart = read("| F |\n{text}\n| F |") catch e {
+      expect (text, e.line) == (text, 3)
+      continue
+    }
+
+    bars = chart.bars
+      .filter(bar => bar.line == 3)
+      .map(bar => bar.slots.map(slot => sheet.slot_name(slot, chord => chord.name())).join(" "))
+    expect (text, some(bars)) == (text, bars_seen(line))
+  }
 }
