@@ -22,6 +22,8 @@
 11. Saving a medley or a part never changes a file that's already there.
 12. A saved part has just the bars and chords that I was shown for that instrument, spelled the same
     way.
+13. A chart that loads has every bar that I wrote and no other, within the limits that README.md
+    gives.
 
 ## Other rules
 - A linked tune needn't have the searched chords. It's listed if it has at least the next two

@@ -84,6 +84,9 @@ Charts are UTF-8 text, in concert pitch. A file may hold many, and each begins w
     [Coda]
     |: Fm9 Bb13(b9) :| x3 | Eb6/9 |
 
+- Every chord, `/`, `%` and `N.C.` needs a bar line before it and after it on its own line, so
+  `Dm7 | G7 | C` is refused, as is a rehearsal letter in the margin. A file that's cut off right
+  after a bar line can't be noticed.
 - `[A]` starts a section, at the start of a line. `Form` plays the sections in another order, which
   is how to write a D.C., a D.S. or a coda. If a name has a space, put commas between the names.
 - `|:` and `:|` repeat, twice unless `x3` follows. `1.`, `2.` or `1,2.` starts an ending.

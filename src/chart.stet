@@ -302,7 +302,13 @@ fn Reader.read_bars(edit self, text: Str) {
     if cell.is_empty() { continue }
     follows_repeat = cells[..index].last_where(before => not before.is_empty()) is some(before)
       and before.ends_with(":")
-    @read_cell(cell, follows_bar_line: index > 0, follows_repeat: follows_repeat)
+    position: Position = match index {
+      0 => :left_margin
+      _ if index == cells.size - 1 => :right_margin
+      else => :between_bar_lines
+    }
+
+    @read_cell(cell, position, follows_repeat: follows_repeat)
   }
 }
 
@@ -312,10 +318,13 @@ fn is_blank_cell(cell: Str) -> Bool {
   not inside.is_empty() and unicode.trim(inside).is_empty()
 }
 
-// Reads what's between two bar lines, including the dots of their repeat signs.
-fn Reader.read_cell(edit self, cell: Str, follows_bar_line: Bool, follows_repeat: Bool) {
+// Where a cell is on its line. Only one that has a bar line on both sides can be a bar.
+type Position = left_margin | between_bar_lines | right_margin
+
+// Reads what's between two bar lines, or in a margin, including the dots of any repeat signs.
+fn Reader.read_cell(edit self, cell: Str, position: Position, follows_repeat: Bool) {
   var inside = cell, bar = Bar { slots: [], line: @line }
-  if follows_bar_line and inside.strip_prefix(":") is some(rest) {
+  if position is not :left_margin and inside.strip_prefix(":") is some(rest) {
     @opening = @line
     inside = rest
   }
@@ -326,12 +335,23 @@ fn Reader.read_cell(edit self, cell: Str, follows_bar_line: Bool, follows_repeat
     } else if bar.slots.is_empty() and bar.ending.is_empty() and word.bytes[0].is_digit() {
       bar.ending = @read_ending(word)
     } else {
-      bar.slots.push(parse_slot(word) else fail @mistake("{word} isn't a chord"))
+      bar.slots.push(@read_slot(word, position))
     }
   }
 
   @add_bar(bar)
   if inside.ends_with(":") { @close_repeat() }
+}
+
+fn Reader.read_slot(self, word: Str, position: Position) -> Slot {
+  slot = parse_slot(word) else fail @mistake("{word} isn't a chord")
+  match position {
+    :between_bar_lines => slot
+    :left_margin => fail @mistake(
+      "{word} has no bar line before it: begin the line with |, or name a section as in [A]"
+    )
+    :right_margin => fail @mistake("{word} has no bar line after it: end the line with |")
+  }
 }
 
 fn Reader.add_bar(edit self, take bar: Bar) {

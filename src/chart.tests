@@ -8,7 +8,7 @@ fn first_chords(chart: Chart) -> Text {
 
 test "a chart has headings, sections and bars" {
   chart =
-    read("composer: A. Writer\r\nKey: Gm\n\n# A comment\n[A]\n| Gm / D7 | % |\n[Tag 2] N.C. |]")
+    read("composer: A. Writer\r\nKey: Gm\n\n# A comment\n[A]\n| Gm / D7 | % |\n[Tag 2] | N.C. |]")
   expect chart.title == "Test" and chart.composer == "A. Writer" and chart.key?.name() == "Gm"
   expect chart.sections.map(section => "{section.name}@{section.first_bar}") == ["A@0", "Tag 2@2"]
   expect chart.bars[0].slots is [:chord(_), :hold, :chord(_)]
@@ -17,11 +17,11 @@ test "a chart has headings, sections and bars" {
 }
 
 test "line breaks and double bars add no bars" {
-  expect first_chords(read("| C | D |\n| E || F\nG | A |]")) == "C D E F G A"
+  expect first_chords(read("| C | D |\n| E || F |\n| G | A |]")) == "C D E F G A"
 }
 
 test "repeats may meet in any of the usual ways" {
-  chart = read("|: C " + each(":|:", ":||:", ":| |:", ":|\n|:", ":|:\n", "|\n:|:") + " D :|")
+  chart = read("|: C " + each(":|:", ":||:", ":| |:", ":|\n|:", ":|:\n|", "|\n:|:") + " D :|")
   expect first_chords(chart) == "C D"
   expect chart.bars.all(bar => bar.opens_repeat and bar.closes_repeat)
 }
@@ -83,7 +83,8 @@ test "a count at the start of a repeat isn't given to the repeat before" {
 test "a repeat takes a count just when that's right after its closing bar line" {
   signs = ["", "|", ":", "|:", "\n", "\n|", "\n[B]", "2.", " D |"]
   between = each(signs) + each(signs) + each(signs)
-  times = read("|: C :|{between} x4 E |").bars[0].times catch _ { none }
+  rest = each("E |", "| E |")
+  times = read("|: C :|{between} x4 {rest}").bars[0].times catch _ { none }
   expect (times == 4) == between.trim_chars("|").is_empty()
 }
 
@@ -91,7 +92,7 @@ test "a blank between any two bar lines is an empty bar, unless two repeats meet
   lines = ["|", "||", "|]", "|:", ":|", ":|:", "||:", ":||", ":|]"]
   (left, right) = (each(lines), each(lines))
   blank = each(" ", "     ", "\t", "\u{a0}")
-  (before, after) = each(("|: C ", " D :|"), ("|: C\n", " D :|"), ("|: C ", "\nD :|"))
+  (before, after) = each(("|: C ", " D :|"), ("|: C |\n", " D :|"), ("|: C ", "\n| D :|"))
   answer = first_chords(read(before + left + blank + right + after)) catch e { e.message }
   expect answer
     == if left == ":|" and right == "|:" {
@@ -102,7 +103,7 @@ test "a blank between any two bar lines is an empty bar, unless two repeats meet
 }
 
 test "a repeat sign may be alone at either end of a line" {
-  chart = read(each("| C |:\nD | E :|", "| C\n|:\n| D | E |\n:|", "| C |: D | E\n:| x2"))
+  chart = read(each("| C |:\n| D | E :|", "| C |\n|:\n| D | E |\n:|", "| C |: D | E |\n:| x2"))
   expect chart.bars.map(bar => (bar.opens_repeat, bar.closes_repeat))
     == [(false, false), (true, false), (false, true)]
 }

@@ -246,8 +246,8 @@ test "whatever headings a tune with no title has, the one above is as it would b
   first: u8,
   more: List<u8>,
 ) {
-  above =
-    "Title: Opener\n{headings(own, "X", "C", "A A")}[A] " + each("| C | F |\n", "|: C | F\n:| x3\n")
+  above = "Title: Opener\n{headings(own, "X", "C", "A A")}[A] "
+    + each("| C | F |\n", "|: C | F |\n:| x3\n")
   lead_in = each("", "[B]\n", "[B] |:\n")
   below = headings([first] + more, "Y", "G", "B B") + each("| G :|", "[B]\n| H |", "Time: 3/4\nG |")
   library = library_of("{above}{lead_in}{below}\nTitle: Past\n| D |")
@@ -259,7 +259,7 @@ test "whatever headings a tune with no title has, the one above is as it would b
 }
 
 test "a heading is a chart's own, unless it has bars on both sides" {
-  lines = ["[A]", "|:", "C | F |", "| G", ":| x3"]
+  lines = ["[A]", "|:", "| C | F |", "| G |", ":| x3"]
   at = each(0..=lines.size)
   heading = each("Composer: X", "Key: C", "Form: A A")
   library = library_of(

@@ -63,5 +63,5 @@ test "bars of any length fit any width that each of their chords does" (
     )
   }
 
-  check_layout(tune_of(text).chart, columns)
+  check_layout(tune_of(text + " |").chart, columns)
 }
