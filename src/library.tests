@@ -327,3 +327,23 @@ test "a section's name, a count and a repeat sign may be outside the bar lines" 
   expect sound_bars(library) == 6
   expect matches(library, "Dm7 G7 Cmaj7") == ["Sound 3-4, 6 (2nd time)"]
 }
+
+fn with_endings(first: Str, second: Str) -> Text {
+  "Title: Endings\n|: Dm7 | G7 |\n[{first}] | A7 :|\n[{second}] | Cmaj7 |\n"
+}
+
+test "an ending's number in brackets is refused, and costs only its own chart" {
+  (first, second) = each(("1.", "2."), ("1,2.", "3."))
+  library = library_of(with_endings(first, second) + opener)
+  expect titles(library) == ["Opener"]
+  expect library.problems == [
+    "set.chart:3: an ending's number goes inside its first bar, as in |{first} G7 |,"
+      + " and not in brackets (in Endings)",
+  ]
+}
+
+test "any other name with a number in it is a section" {
+  (first, second) = each(("1", "2"), ("1st ending", "2nd ending"))
+  library = library_of(with_endings(first, second))
+  expect sound_bars(library) == 4 and matches(library, "G7 A7").size == 2
+}
