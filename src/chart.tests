@@ -111,12 +111,12 @@ test "a repeat sign may be alone at either end of a line" {
 const bar_lines = ["|", "|:", ":|", "|]"]
 const slot_words = ["C", "/", "%", "N.C."]
 
-// Returns every line of up to five of these words that has a bar line.
-fn lines_from(words: [Str]) -> List<List<Str>> {
+// Returns every run of one to five of these words.
+fn runs_of(words: [Str]) -> List<List<Str>> {
   var all = List<List<Str>>(), longest: List<List<Str>> = [[]]
   for _ in 0..5 {
-    longest = longest.flat_map(line => words.map(word => line + [word]))
-    all += longest.filter(line => line.any(word => bar_lines.has(word)))
+    longest = longest.flat_map(run => words.map(word => run + [word]))
+    all += longest
   }
 
   all
@@ -132,7 +132,9 @@ fn bars_seen(line: [Str]) -> List<Text>? {
 }
 
 test "a line that's read has just the bars between its bar lines, and no music outside them" {
-  for line in lines_from(bar_lines[..] + slot_words[..] + ["[A]", "x3", "1."]) {
+  for line in runs_of(bar_lines[..] + slot_words[..] + ["[A]", "x3", "1."]) {
+    // Below a chart's bars, a line with no bar line may be the next chart's damaged title.
+    if not line.any(word => bar_lines.has(word)) { continue }
     text = line.join(" ")
     chart = read("| F |\n{text}\n| F |") catch e {
       expect (text, e.line) == (text, 3)
@@ -143,5 +145,22 @@ test "a line that's read has just the bars between its bar lines, and no music o
       .filter(bar => bar.line == 3)
       .map(bar => bar.slots.map(slot => sheet.slot_name(slot, chord => chord.name())).join(" "))
     expect (text, some(bars)) == (text, bars_seen(line))
+  }
+}
+
+fn numbers_an_ending(word: Str) -> Bool {
+  chart = read("| C |\n|{word} D |") catch _ { return false }
+  not chart.bars[1].ending.is_empty()
+}
+
+test "a word may name a section just when it can't number an ending" {
+  padding = each("", " ")
+  bars = each(" | D |", "\n| D |")
+  for word in runs_of(["0", "1", "2", "9", ",", ".", "A"]).map(run => run.join("")) {
+    answer = read("| C |\n[{padding}{word}{padding}]{bars}").sections[0].name catch e {
+      "refused at line {e.line}"
+    }
+
+    expect answer == if numbers_an_ending(word) { "refused at line 3" } else { word }
   }
 }
