@@ -89,7 +89,10 @@ Charts are UTF-8 text, in concert pitch. A file may hold many, and each begins w
   after a bar line can't be noticed.
 - `[A]` starts a section, at the start of a line. `Form` plays the sections in another order, which
   is how to write a D.C., a D.S. or a coda. If a name has a space, put commas between the names.
-- `|:` and `:|` repeat, twice unless `x3` follows. `1.`, `2.` or `1,2.` starts an ending.
+- `|:` and `:|` repeat, twice unless `x3` follows. `1.`, `2.` or `1,2.` starts an ending, inside its
+  first bar, as in `|1. Fm7 |`.
+- An ending's number in brackets, such as `[1.]` or `[1,2.]`, is refused. Any other name, such as
+  `[1]` or `[1st ending]`, is a section and no ending, so its bars are played every time through.
 - `/` holds the chord, `%` plays the last bar again, and `N.C.` is a break.
 - A blank between two bar lines on one line is refused as an empty bar, with or without repeat dots.
   Only the gap in `:| |:` is no bar, however wide it is, so a bar left blank there can't be noticed.

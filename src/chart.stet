@@ -249,10 +249,20 @@ fn Reader.read_line(edit self, text: Str) {
   if heading(text) is some((name, value)) { return @read_heading(name, value) }
   label = text.strip_prefix("[") else return @read_bars(text)
   (name, some(rest)) = label.cut(']') else fail @mistake("this section's name has no ]")
-  if name.is_blank() { fail @mistake("this section has no name") }
-  @check_last_section()
-  @chart.sections.push(Section { name: name.trim(), first_bar: @chart.bars.size, line: @line })
+  @begin_section(name.trim())
   if not rest.is_blank() { @read_bars(rest) }
+}
+
+fn Reader.begin_section(edit self, name: Str) {
+  if name.is_blank() { fail @mistake("this section has no name") }
+  if parse_ending(name) is not none {
+    fail @mistake(
+      "an ending's number goes inside its first bar, as in |{name} G7 |, and not in brackets"
+    )
+  }
+
+  @check_last_section()
+  @chart.sections.push(Section { name, first_bar: @chart.bars.size, line: @line })
 }
 
 // A section's name or a |: after the last bar belongs to the bars that were cut off.
@@ -333,7 +343,8 @@ fn Reader.read_cell(edit self, cell: Str, position: Position, follows_repeat: Bo
     if bar.slots.is_empty() and is_count(word) {
       @read_times(word, is_at_closing: follows_repeat and index == 0 and @opening is none)
     } else if bar.slots.is_empty() and bar.ending.is_empty() and word.bytes[0].is_digit() {
-      bar.ending = @read_ending(word)
+      bar.ending = parse_ending(word)
+        else fail @mistake("write an ending as in 1. or 1,2. with a space after it, not {word}")
     } else {
       bar.slots.push(@read_slot(word, position))
     }
@@ -384,11 +395,10 @@ fn Reader.read_times(edit self, word: Str, is_at_closing: Bool) {
   @chart.bars[@chart.bars.size - 1].times = times
 }
 
-fn Reader.read_ending(self, word: Str) -> List<Pass> {
-  mistake = @mistake("write an ending as in 1. or 1,2. with a space after it, not {word}")
-  numbers = word.strip_suffix(".") else fail mistake
+fn parse_ending(word: Str) -> List<Pass>? {
+  numbers = try word.strip_suffix(".")
   var passes = List<Pass>()
-  for number in numbers.split(',') { passes.push(parse_pass(number) else fail mistake) }
+  for number in numbers.split(',') { passes.push(try parse_pass(number)) }
   passes
 }
 
