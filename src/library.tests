@@ -347,3 +347,16 @@ test "any other name with a number in it is a section" {
   library = library_of(with_endings(first, second))
   expect sound_bars(library) == 4 and matches(library, "G7 A7").size == 2
 }
+
+test "a line of bars in brackets is refused, and costs only its own chart" {
+  bars = each("[Intro | Dm7 | G7 | Cmaj7 |]", "[| Dm7 | G7 | Cmaj7 |]", "[ Dm7 | G7 | Cmaj7 ]")
+  library = library_of("Title: Brackets\n{bars}\n| F | Bb7 | F |\n{opener}")
+  expect titles(library) == ["Opener"]
+  expect library.problems
+    == ["set.chart:2: a section's name can't have a | in it: bars go after its ] (in Brackets)"]
+}
+
+test "a section's line may end in a final bar line" {
+  library = library_of("Title: Brackets\n[Intro] | Dm7 | G7 | Cmaj7 |]\n| F | Bb7 | F |")
+  expect sound_bars(library) == 6 and matches(library, "Dm7 G7 Cmaj7") == ["Brackets 1-3"]
+}
