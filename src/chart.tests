@@ -124,27 +124,30 @@ fn runs_of(words: [Str]) -> List<List<Str>> {
 
 // Returns the bars that a player sees in a line, or none if some of its music is in no bar.
 fn bars_seen(line: [Str]) -> List<Text>? {
-  gaps = line
+  // A name in brackets is no music, but only if it's closed before the first bar line.
+  name_end = line.find_where(word => word.ends_with("]") or bar_lines.has(word)) else 0
+  has_name = line[0] == "[" and not bar_lines.has(line[name_end])
+  gaps = line[if has_name { name_end } else { 0 }..]
     .split_where(word => bar_lines.has(word))
     .map(gap => gap.filter(word => slot_words.has(word)).join(" "))
   if gaps[0] != "" or gaps[gaps.size - 1] != "" { return none }
   gaps.filter(gap => gap != "")
 }
 
-test "a line that's read has just the bars between its bar lines, and no music outside them" {
-  for line in runs_of(bar_lines[..] + slot_words[..] + ["[A]", "x3", "1."]) {
-    // Below a chart's bars, a line with no bar line may be the next chart's damaged title.
-    if not line.any(word => bar_lines.has(word)) { continue }
-    text = line.join(" ")
-    chart = read("| F |\n{text}\n| F |") catch e {
-      expect (text, e.line) == (text, 3)
-      continue
-    }
+fn is_misread(line: [Str]) -> Bool {
+  chart = read("| F |\n{line.join(" ")}\n| F |") catch e { return e.line != 3 }
+  bars = chart.bars
+    .filter(bar => bar.line == 3)
+    .map(bar => bar.slots.map(slot => sheet.slot_name(slot, chord => chord.name())).join(" "))
+  bars_seen(line) != bars
+}
 
-    bars = chart.bars
-      .filter(bar => bar.line == 3)
-      .map(bar => bar.slots.map(slot => sheet.slot_name(slot, chord => chord.name())).join(" "))
-    expect (text, some(bars)) == (text, bars_seen(line))
+test "a line that's read has just the bars between its bar lines, and no music outside them" {
+  // Below a chart's bars, a line with no bar line may be the next chart's damaged title.
+  lines = runs_of(bar_lines[..] + slot_words[..] + ["[A]", "[", "]", "x3", "1."])
+    .filter(line => line.any(word => bar_lines.has(word)))
+  if lines.first_where(line => is_misread(line)) is some(line) {
+    panic("{line.join(" ")} was misread")
   }
 }
 
