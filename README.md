@@ -89,6 +89,8 @@ Charts are UTF-8 text, in concert pitch. A file may hold many, and each begins w
   after a bar line can't be noticed.
 - `[A]` starts a section, at the start of a line. `Form` plays the sections in another order, which
   is how to write a D.C., a D.S. or a coda. If a name has a space, put commas between the names.
+- A section's name can't have a `|` in it, so brackets can't stand for double bars. With no `|`,
+  what's in brackets is a name even if it looks like a bar, as `[ Dm7 G7 ]` does.
 - `|:` and `:|` repeat, twice unless `x3` follows. `1.`, `2.` or `1,2.` starts an ending, inside its
   first bar, as in `|1. Fm7 |`.
 - An ending's number in brackets, such as `[1.]` or `[1,2.]`, is refused. Any other name, such as

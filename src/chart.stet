@@ -255,6 +255,10 @@ fn Reader.read_line(edit self, text: Str) {
 
 fn Reader.begin_section(edit self, name: Str) {
   if name.is_blank() { fail @mistake("this section has no name") }
+  if name.has('|') {
+    fail @mistake("a section's name can't have a | in it: bars go after its ]")
+  }
+
   if parse_ending(name) is not none {
     fail @mistake(
       "an ending's number goes inside its first bar, as in |{name} G7 |, and not in brackets"
