@@ -146,9 +146,8 @@ test "a line that's read has just the bars between its bar lines, and no music o
   // Below a chart's bars, a line with no bar line may be the next chart's damaged title.
   lines = runs_of(bar_lines[..] + slot_words[..] + ["[A]", "[", "]", "x3", "1."])
     .filter(line => line.any(word => bar_lines.has(word)))
-  if lines.first_where(line => is_misread(line)) is some(line) {
-    panic("{line.join(" ")} was misread")
-  }
+  misread = lines.filter(line => is_misread(line)).map(line => line.join(" "))
+  expect misread.first_items(3) == []
 }
 
 fn numbers_an_ending(word: Str) -> Bool {
