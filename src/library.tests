@@ -360,3 +360,18 @@ test "a section's line may end in a final bar line" {
   library = library_of("Title: Brackets\n[Intro] | Dm7 | G7 | Cmaj7 |]\n| F | Bb7 | F |")
   expect sound_bars(library) == 6 and matches(library, "Dm7 G7 Cmaj7") == ["Brackets 1-3"]
 }
+
+const line_endings = ["\n", "\r\n", "\r", "\u{b}", "\u{c}", "\u{85}", "\u{2028}", "\u{2029}"]
+
+test "a file that begins with a comment is read, however its lines end" {
+  text = "# Ballads\nTitle: Lost\n| Dm7 | G7 | C |\n".replace("\n", each(line_endings))
+  library = library_of(text)
+  expect sound_bars(library) == 3 and matches(library, "Dm7 G7 C") == ["Lost 1-3"]
+  expect library_of(text.replace("G7", "H7")).problems
+    == ["set.chart:3: H7 isn't a chord (in Lost)"]
+}
+
+test "a comment ends with its line, even if the other lines end another way" {
+  library = library_of("Title: Mixed\n| C | F |\n# bridge{each(line_endings)}| Dm7 | G7 |\n| C |\n")
+  expect sound_bars(library) == 5 and matches(library, "Dm7 G7 C") == ["Mixed 3-5"]
+}
