@@ -1,3 +1,5 @@
+import random
+import ./arranger { arrange }
 import ./chord { Detail }
 import ./excerpt
 import ./fixtures { pattern_of }
@@ -374,4 +376,37 @@ test "a file that begins with a comment is read, however its lines end" {
 test "a comment ends with its line, even if the other lines end another way" {
   library = library_of("Title: Mixed\n| C | F |\n# bridge{each(line_endings)}| Dm7 | G7 |\n| C |\n")
   expect sound_bars(library) == 5 and matches(library, "Dm7 G7 C") == ["Mixed 3-5"]
+}
+
+test "a library reads the same, whichever way each of its lines ends" (seed: u64) {
+  var rng = random.new(seed), lines = List<Text>()
+  for number in 0..3 {
+    lines += "Title: {number}\n{arrange(edit rng).text}".lines().map(line => copy line)
+  }
+
+  for _ in 0..rng.below(8) {
+    others = ["", "", "# A comment", "\u{feff}# Another", "| H |", "Solos here", "Key: C"]
+    lines.insert(rng.below(lines.size + 1), others[rng.below(others.size)])
+  }
+
+  var text = ""
+  for line in lines {
+    text.add(line)
+    ending = line_endings[rng.below(line_endings.size)]
+
+    // Right after a carriage return, a line feed isn't an ending of its own.
+    text.add(if text.ends_with("\r") and ending == "\n" { "\r\n" } else { ending })
+  }
+
+  (mixed, plain) = (library_of(text), library_of(lines.join("\n")))
+  expect mixed.problems == plain.problems
+  expect mixed.tunes.map(tune => tune.chart) == plain.tunes.map(tune => tune.chart)
+}
+
+test "no other character ends a line" {
+  for code in 0..=0xffff {
+    char = Char.of(u32(code)) else continue
+    bars = sound_bars(library_of("Title: A\n| C |\n# A comment{char}| D |"))
+    expect (bars == 2) == line_endings.has("{char}")
+  }
 }
