@@ -24,6 +24,7 @@
     way.
 13. A chart that loads has every bar that I wrote and no other, within the limits that README.md
     gives.
+14. A library reads the same, whichever way its lines end.
 
 ## Other rules
 - A linked tune needn't have the searched chords. It's listed if it has at least the next two

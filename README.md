@@ -103,6 +103,9 @@ Charts are UTF-8 text, in concert pitch. A file may hold many, and each begins w
 - The usual symbols are read, such as `C-7`, `Cmi7`, `CΔ`, `Cø`, `C°7`, `C+`, `C7alt`, `C9sus`,
   `Cm(maj7)`, `C7(b9,#11)` and `C/E`.
 
+A line may end in a line feed, a carriage return, the two together, a vertical tab, a form feed,
+U+0085, U+2028 or U+2029. Each counts as one line in a message's line number.
+
 A stray line below a chart's bars, such as `Solos here`, can't be told from the next chart's damaged
 title. The bars above it load as the tune, with a warning that it may be cut short.
 

@@ -101,7 +101,7 @@ pub fn split(file: Str) -> List<Source> {
 
 fn lines_of(file: Str) -> List<Line> {
   var lines = List<Line>()
-  for index, padded in file.lines() {
+  for index, padded in file.lines().flat_map(line => unicode.split_where(line, ends_line)) {
     // Files that were joined into one may each have begun with a byte order mark.
     text = unicode.trim(padded.trim_prefix("\u{feff}"))
     if text.is_empty() or text.starts_with("#") { continue }
@@ -109,6 +109,11 @@ fn lines_of(file: Str) -> List<Line> {
   }
 
   lines
+}
+
+// These are the line endings that Str.lines doesn't know, as old Macs and word processors write.
+fn ends_line(char: Char) -> Bool {
+  char is '\r' | '\u{b}' | '\u{c}' | '\u{85}' | '\u{2028}' | '\u{2029}'
 }
 
 // What's been seen of a chart, to tell where it ends.

@@ -12,6 +12,8 @@ pub fn pattern_of(symbols: Str, detail: Detail = :exact) -> List<Sound> {
   Progression.new(symbols.words().map(symbol => chord.parse(symbol)?.harmony()), detail).changes
 }
 
+pub const line_endings = ["\n", "\r\n", "\r", "\u{b}", "\u{c}", "\u{85}", "\u{2028}", "\u{2029}"]
+
 // Three tunes that link to each other.
 pub const three_tunes = """
   Title: One

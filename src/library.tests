@@ -2,7 +2,7 @@ import random
 import ./arranger { arrange }
 import ./chord { Detail }
 import ./excerpt
-import ./fixtures { pattern_of }
+import ./fixtures { line_endings, pattern_of }
 
 fn titles(library: Library) -> List<Text> { library.tunes.map(tune => tune.chart.title) }
 
@@ -362,8 +362,6 @@ test "a section's line may end in a final bar line" {
   library = library_of("Title: Brackets\n[Intro] | Dm7 | G7 | Cmaj7 |]\n| F | Bb7 | F |")
   expect sound_bars(library) == 6 and matches(library, "Dm7 G7 Cmaj7") == ["Brackets 1-3"]
 }
-
-const line_endings = ["\n", "\r\n", "\r", "\u{b}", "\u{c}", "\u{85}", "\u{2028}", "\u{2029}"]
 
 test "a file that begins with a comment is read, however its lines end" {
   text = "# Ballads\nTitle: Lost\n| Dm7 | G7 | C |\n".replace("\n", each(line_endings))

@@ -2,7 +2,7 @@ import random
 import ./arranger { Drawn }
 import ./builder { Builder, wander }
 import ./chord { Harmony }
-import ./fixtures { bars_named, three_tunes }
+import ./fixtures { line_endings, bars_named, three_tunes }
 import ./library { ChartFile, Library }
 import ./model
 import ./note { Pitch }
@@ -169,10 +169,12 @@ test "any medley of generated charts loads again as it was shown" (
 }
 
 test "a medley loads again whatever its tunes are called" (choices: List<u8>, other: Text) {
-  pieces = ["Title:", "Key: ", "[", "]", "|", ":|", "#", " ", "\r", "\t", "\u{a0}", "\u{2028}", "C"]
-  title = choices.map(choice => pieces[choice % pieces.size]).join("") + other.replace("\n", "")
+  pieces = ["Title:", "Key: ", "[", "]", "|", ":|", "#", " ", "\t", "\u{a0}", "C"]
+  var title = choices.map(choice => pieces[choice % pieces.size]).join("") + other
+  for ending in line_endings { title = title.replace(ending, "") }
+  end = each(line_endings)
   var builder =
-    Builder.new("Title: A{title}\n| Cdim | F7 | G6 |\nTitle: Z{title}\n| F7 | G6 |", "Cdim")
+    Builder.new("Title: A{title}{end}| Cdim | F7 | G6 |\nTitle: Z{title}{end}| F7 | G6 |", "Cdim")
   builder.app.follow_link(builder.library)
   expect reloaded(score_of(builder)).chart.sections.size == 2
 }
