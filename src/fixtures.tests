@@ -29,6 +29,14 @@ pub const three_tunes = """
   | Em7 | B7 | Am7 Cmaj7 | F9 | % | Em6 |
   """
 
+pub const suspensions = """
+  Title: Minor
+  | Dm7 | Dm7sus4 | G7 | C |
+
+  Title: Dominant
+  | D7sus4 | G7 | C |
+  """
+
 // Reads "3-5, 1" as the indexes 2, 3, 4 and 0.
 pub fn bars_named(numbers: Str) -> List<Int> {
   numbers.split(',').list().flat_map(run => {

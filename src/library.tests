@@ -2,7 +2,7 @@ import random
 import ./arranger { arrange }
 import ./chord { Detail }
 import ./excerpt
-import ./fixtures { line_endings, pattern_of }
+import ./fixtures { line_endings, pattern_of, suspensions }
 
 fn titles(library: Library) -> List<Text> { library.tunes.map(tune => tune.chart.title) }
 
@@ -407,4 +407,25 @@ test "no other character ends a line" {
     bars = sound_bars(library_of("Title: A\n| C |\n# A comment{char}| D |"))
     expect (bars == 2) == line_endings.has("{char}")
   }
+}
+
+test "a minor seventh with a sus is found as a minor chord, and not as a dominant" {
+  library = library_of(suspensions)
+  expect matches(library, "Dm7 G7 C", :simple) == ["Minor 1-4"]
+  expect matches(library, "D7 G7 C", :simple) == ["Dominant 1-3"]
+  expect matches(library, each("Dm7add11 G7 C", "Em7sus4 A7 D")) == ["Minor 2-4"]
+  expect matches(library, "D7sus4 G7 C") == ["Dominant 1-3"]
+}
+
+test "a triad with a sus is found as minor just when it's written with an m" {
+  library = library_of("""
+    Title: Fourth
+    | Dmsus4 | G7 | C |
+    Title: Second
+    | Dmsus2 | G7 | C |
+    Title: Major
+    | Dsus4 | G7 | C |
+    """)
+  expect matches(library, "Dm G7 C", :simple) == ["Fourth 1-3", "Second 1-3"]
+  expect matches(library, "D G7 C", :simple) == ["Major 1-3"]
 }

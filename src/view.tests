@@ -5,7 +5,7 @@ import system { FakeDisk }
 import extra/tui { Frame }
 import ./arranger { arrange }
 import ./builder { wander }
-import ./fixtures { three_tunes }
+import ./fixtures { suspensions, three_tunes }
 import ./library { ChartFile }
 import ./loading
 import ./model
@@ -179,6 +179,12 @@ test "the match and the chart are written for the chosen instrument, in later tu
   expect desk.highlighted("i{down}\r") == "Cmaj7 Dm7 G7"
   _ = desk.press(escape)
   expect desk.highlighted("{down}\r") == "F#m7 B7 Emaj7"
+}
+
+test "a minor chord with a sus is shown as it's written, for any instrument" {
+  var desk = Desk.new(suspensions)
+  expect desk.highlighted("dm7add11 g7 c\r") == "Dm7sus4 G7 C"
+  expect desk.highlighted("i{down}\r") == "Em7sus4 A7 D"
 }
 
 test "a match lists the tunes that share what follows, and underlines it in the chart" {
