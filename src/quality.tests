@@ -102,3 +102,25 @@ test "an ornament that's a word needs no parentheses, whatever comes before it" 
     expect parse(start + word) is some(tones) and parse("{start}({word})") == tones
   }
 }
+
+test "no ornament but no3 changes whether a chord is minor" {
+  minor_triads = "m mi min Mi Min MI MIN - dim o ° º ø Ø".words().list()
+  triad = each(minor_triads + ["", "aug", "+"])
+  spellings = ornaments.flat_map(sign => sign.spellings.words().list())
+  for height in ["", "6", "7", "9", "11", "13", "maj7"] {
+    for one in spellings {
+      for other in spellings {
+        written = "{triad}{height}({one},{other})"
+        tones = parse(written) else panic("{written} wasn't read")
+        has_third = not [one, other].any(ornament => ornament is "no3" | "omit3")
+        expect is_minor(simplified(tones)) == (minor_triads.has(triad) and has_third)
+      }
+    }
+  }
+}
+
+test "a sus adds its tone, and takes away only a major third" {
+  base = each("", "m", "dim", "ø", "aug", "5") + each("", "6", "7", "9", "13", "maj7")
+  (sus, added) = each(("sus", "add11"), ("sus4", "add11"), ("sus2", "add9"))
+  expect semitones(base + sus) == semitones(base + added).filter(semitone => semitone != 4)
+}
