@@ -102,6 +102,8 @@ Charts are UTF-8 text, in concert pitch. A file may hold many, and each begins w
   then as those instruments read them. Without that line, it would be taken for concert pitch.
 - The usual symbols are read, such as `C-7`, `Cmi7`, `CΔ`, `Cø`, `C°7`, `C+`, `C7alt`, `C9sus`,
   `Cm(maj7)`, `C7(b9,#11)` and `C/E`.
+- A `sus` takes away only a major third, so `Cm7sus4` is exactly `Cm7add11`, in a chart and in what
+  you type. `no3` takes away either third.
 
 A line may end in a line feed, a carriage return, the two together, a vertical tab, a form feed,
 U+0085, U+2028 or U+2029. Each counts as one line in a message's line number.
@@ -116,7 +118,7 @@ A missing title with no heading after it can't be noticed, so the two tunes load
 | Simplified, these count | as |
 |-|-|
 | C6, C6/9, Cmaj7, Cadd9, Csus4, C/E | C |
-| Cm6, Cm7, Cm11, Cm(maj7) | Cm |
+| Cm6, Cm7, Cm11, Cm(maj7), Cm7sus4 | Cm |
 | C9, C13, C7b9, C7#5, C7alt, C7sus4 | C7 |
 | Cm9b5 | Cm7b5 |
 | Cdim7 | Cdim |

@@ -51,8 +51,8 @@ const heights: List<Sign> = [
 
 // Then it has any number of these.
 const ornaments: List<Sign> = [
-  Sign { spellings: "sus sus4", adds: fourth, removes: thirds },
-  Sign { spellings: "sus2", adds: ninth, removes: thirds },
+  Sign { spellings: "sus sus4", adds: fourth, removes: major_third },
+  Sign { spellings: "sus2", adds: ninth, removes: major_third },
   Sign { spellings: "add9 add2 9", adds: ninth },
   Sign { spellings: "add11 add4 11", adds: fourth },
   Sign { spellings: "add13 add6 13", adds: sixth },
