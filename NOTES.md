@@ -1,10 +1,7 @@
 # Notes
 
 ## Open questions
-- **What should a saved part be, when the program is given it or its folder?** The ticket doesn't
-  say. Read as it's written, it would pass for concert pitch and be transposed twice, against rules
-  6 and 10. So we assume that it's read back into concert pitch. It's then a tune of its own, listed
-  beside the concert chart under the same title, and the two link to each other.
+None.
 
 ## Rules that must always hold
 1. Typing my chords in another key finds the same tunes, at the same bars.
@@ -45,6 +42,8 @@
 - A `:|` with no `|:` goes back to the top only if it's the first repeat and in the first section.
   Any other is a mistake, as are nested repeats, a missing ending and an unknown heading.
 - A repeat with endings needs at least two, so `|1,2.` has to be followed by a `3.`
+- A section's name is refused as an ending's number just when a bar would take it as one, so `[0.]`,
+  `[100.]` and `[1, 2.]` are sections.
 - A count such as `x3` goes right after its `:|`, on the same line.
 - The gap between two repeats is only that of `:| |:`, so `:|| |:` and `:| ||:` have an empty bar.
 - With a `Form`, every section has to be named in it, and a repeat can't leave its section.

@@ -36,6 +36,9 @@ it, and `p` saves the trumpets' part.
 | Page Up, Page Down | scroll the chart |
 | Escape | go back one step |
 
+A match's `(1st time)` counts the playings of its first bar, and not the passes of the repeat. So
+under a `2,3.` ending, it means the band's second time through.
+
 A link says how many of the next chords the other tune shares, and how many semitones higher or
 lower it has them. `+ match` means that it arrives there by the matched chords too.
 
@@ -63,13 +66,14 @@ other. A medley of more than 100,000 chords, held ones included, is neither show
 A part is for printing and handing out. It has the chords and the key that are on the screen, says
 who it's for below its title, and takes the lowest number that's free for its instrument. In concert
 pitch, `p` does just what `w` does. If you give the program a part, or a folder that has one, it's
-read back into concert pitch, and listed as a tune of its own.
+read back into concert pitch, and listed as a tune of its own, under the same title as its medley.
 
 Since the program may write files with those names, it won't read a link in the working folder
 that's called `medley-*.chart` and leads out of it, even if you name the link. Name its target.
 
 ## Writing a chart
-Charts are UTF-8 text, in concert pitch. A file may hold many, and each begins with its title.
+Charts are UTF-8 text, in concert pitch. A file may hold many, and each begins with its title. An
+empty file holds none, and isn't reported.
 
     # Composer, Key and Form are optional.
     Title: Opener
@@ -100,16 +104,20 @@ Charts are UTF-8 text, in concert pitch. A file may hold many, and each begins w
   Only the gap in `:| |:` is no bar, however wide it is, so a bar left blank there can't be noticed.
 - A saved part has a line such as `For: Bb instruments` above its music. Its chords and its key are
   then as those instruments read them. Without that line, it would be taken for concert pitch.
+  `For:` is read only above the music. Below the bars it's a stray line, and nothing is moved.
+- A line that begins with `#`, `Title:` or `Composer:` is text to its end, even if it has bars in it.
 - The usual symbols are read, such as `C-7`, `Cmi7`, `CΔ`, `Cø`, `C°7`, `C+`, `C7alt`, `C9sus`,
   `Cm(maj7)`, `C7(b9,#11)` and `C/E`.
 - A `sus` takes away only a major third, so `Cm7sus4` is exactly `Cm7add11`, in a chart and in what
   you type. `no3` takes away either third.
+- `Gsus9` and `Gsus13` have no seventh, so they simplify to G. `G9sus` has one, and simplifies to G7.
 
 A line may end in a line feed, a carriage return, the two together, a vertical tab, a form feed,
 U+0085, U+2028 or U+2029. Each counts as one line in a message's line number.
 
-A stray line below a chart's bars, such as `Solos here`, can't be told from the next chart's damaged
-title. The bars above it load as the tune, with a warning that it may be cut short.
+A stray line below a chart's bars, such as `Solos here` or `B: Dm7 | G7 |`, can't be told from the
+next chart's damaged title. The bars above it load as the tune, with a warning that it may be cut
+short.
 
 Put `Composer:`, `Key:` and `Form:` above a chart's first bar or below its last. Between bars, one is
 taken for the start of a chart whose title is missing, and ends the chart above with that warning.
@@ -162,6 +170,10 @@ chart and keeping its neighbors, spelling a part if the chart has no `Key`, foll
 that's on the screen, and **that a saved medley or part has what the screen showed**.
 - Playing order, matches, bar numbers, links and highlights are compared with simple models, on
   generated charts that have forms, repeats, shared endings, `/`, `%`, N.C. and bass notes.
+- Every line of up to five bar lines, chords, signs and brackets that has a bar line is either
+  refused, or read as just the bars between its bar lines.
+- Generated libraries have to read the same with any mix of line endings.
+- Every pair of ornaments is tried on minor and other chords. Only `no3` may change which they are.
 - Transposed chord names are read back, on every root and for every instrument.
 - Generated tunes are scrolled through in windows of many sizes, to see every chord.
 - Medleys are built by random slides and links, and compared with a simple model for any instrument.

@@ -429,3 +429,13 @@ test "a triad with a sus is found as minor just when it's written with an m" {
   expect matches(library, "Dm G7 C", :simple) == ["Fourth 1-3", "Second 1-3"]
   expect matches(library, "D G7 C", :simple) == ["Major 1-3"]
 }
+
+test "an empty file holds no chart, and isn't reported" {
+  library = library_of("")
+  expect library.tunes.is_empty() and library.problems.is_empty()
+}
+
+test "a For: or a lettered line below the bars is a stray line, and changes none of them" {
+  library = library_of(opener + each("For: Bb instruments", "B: Dm7 | G7 |"))
+  expect library.tunes.map(tune => tune.chart) == [opener_cut_at(5)] and library.problems.size == 1
+}

@@ -32,6 +32,8 @@ expect all_are("aug + +5 (#5)", [0, 4, 8])
 expect all_are("7#5 7+ +7 aug7 7(+5) 7♯5", [0, 4, 8, 10])
 expect all_are("sus sus4", [0, 5, 7])
 expect all_are("7sus 7sus4", [0, 5, 7, 10])
+expect all_are("sus9", [0, 2, 5, 7]) and all_are("sus13", [0, 5, 7, 9])
+expect all_are("9sus", [0, 2, 5, 7, 10])
 expect all_are("7b9 7(-9)", [0, 1, 4, 7, 10])
 expect all_are("7#9 7+9", [0, 4, 7, 10, 15])
 expect all_are("13b9 7(b9,13)", [0, 1, 4, 7, 9, 10])
