@@ -2,13 +2,14 @@
 import random { Rng }
 import ./app { App }
 import ./arranger { Arrangement, arrange }
-import ./library { ChartFile, Library }
+import ./fixtures { library_of }
+import ./library { Library }
 import ./model { Join }
 
 pub data Builder { library: Library, app: App }
 
 pub fn Builder.new(text: Str, typed: Str) -> Builder {
-  library = Library.new([ChartFile { name: "set.chart", text }])
+  library = library_of(text)
   var app = App.new(library)
   app.set_typed(library, typed)
   app.open_selected(library)
@@ -41,7 +42,7 @@ pub fn wander(edit rng: Rng, simplifies: Bool) -> Wandering {
     text.add("Title: Tune {index}\n{key}{arrangements[index].text}")
   }
 
-  library = Library.new([ChartFile { name: "set.chart", text }])
+  library = library_of(text)
   var app = App.new(library), joins = List<Join>()
   if simplifies { app.toggle_detail(library) }
   app.open_selected(library)

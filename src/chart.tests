@@ -1,14 +1,14 @@
+import ./fixtures { chart_of }
 import ./sheet
-
-fn read(bars: Str) -> Chart { parse(split("Title: Test\n" + bars)[0]) }
 
 fn first_chords(chart: Chart) -> Text {
   chart.bars.map(bar => if bar.slots[0] is :chord(first) { first.name() } else { "?" }).join(" ")
 }
 
 test "a chart has headings, sections and bars" {
-  chart =
-    read("composer: A. Writer\r\nKey: Gm\n\n# A comment\n[A]\n| Gm / D7 | % |\n[Tag 2] | N.C. |]")
+  chart = chart_of(
+    "composer: A. Writer\r\nKey: Gm\n\n# A comment\n[A]\n| Gm / D7 | % |\n[Tag 2] | N.C. |]"
+  )
   expect chart.title == "Test" and chart.composer == "A. Writer" and chart.key?.name() == "Gm"
   expect chart.sections.map(section => "{section.name}@{section.first_bar}") == ["A@0", "Tag 2@2"]
   expect chart.bars[0].slots is [:chord(_), :hold, :chord(_)]
@@ -17,17 +17,17 @@ test "a chart has headings, sections and bars" {
 }
 
 test "line breaks and double bars add no bars" {
-  expect first_chords(read("| C | D |\n| E || F |\n| G | A |]")) == "C D E F G A"
+  expect first_chords(chart_of("| C | D |\n| E || F |\n| G | A |]")) == "C D E F G A"
 }
 
 test "repeats may meet in any of the usual ways" {
-  chart = read("|: C " + each(":|:", ":||:", ":| |:", ":|\n|:", ":|:\n|", "|\n:|:") + " D :|")
+  chart = chart_of("|: C " + each(":|:", ":||:", ":| |:", ":|\n|:", ":|:\n|", "|\n:|:") + " D :|")
   expect first_chords(chart) == "C D"
   expect chart.bars.all(bar => bar.opens_repeat and bar.closes_repeat)
 }
 
 test "counts and endings belong to their bars" {
-  chart = read("|: C :| x4 |: D |1,2. E :|3. F |")
+  chart = chart_of("|: C :| x4 |: D |1,2. E :|3. F |")
   expect chart.bars.map(bar => bar.times) == [4, none, none, none]
   expect chart.bars.map(bar => bar.ending) == [[], [], [1, 2], [3]]
 }
@@ -66,7 +66,7 @@ test "a mistake is explained" {
     ("|: C |1.D :|", "write an ending as in 1. or 1,2. with a space after it, not 1.D"),
     ("|: C |1. | D :|", "an ending's number goes inside its first bar"),
   )
-  _ = read(bars) catch e {
+  _ = chart_of(bars) catch e {
     expect e.message == message
     return
   }
@@ -75,7 +75,7 @@ test "a mistake is explained" {
 }
 
 test "a count at the start of a repeat isn't given to the repeat before" {
-  expect read(
+  expect chart_of(
     "|: C | F :|\n" + each("|: x4 Dm7 | G7 :|", "[Solos] x4 |: Dm7 | G7 :|")
   ) fails Mistake { line: 3, message: "x4 has to follow a :|" }
 }
@@ -84,7 +84,7 @@ test "a repeat takes a count just when that's right after its closing bar line" 
   signs = ["", "|", ":", "|:", "\n", "\n|", "\n[B]", "2.", " D |"]
   between = each(signs) + each(signs) + each(signs)
   rest = each("E |", "| E |")
-  times = read("|: C :|{between} x4 {rest}").bars[0].times catch _ { none }
+  times = chart_of("|: C :|{between} x4 {rest}").bars[0].times catch _ { none }
   expect (times == 4) == between.trim_chars("|").is_empty()
 }
 
@@ -93,7 +93,7 @@ test "a blank between any two bar lines is an empty bar, unless two repeats meet
   (left, right) = (each(lines), each(lines))
   blank = each(" ", "     ", "\t", "\u{a0}")
   (before, after) = each(("|: C ", " D :|"), ("|: C |\n", " D :|"), ("|: C ", "\n| D :|"))
-  answer = first_chords(read(before + left + blank + right + after)) catch e { e.message }
+  answer = first_chords(chart_of(before + left + blank + right + after)) catch e { e.message }
   expect answer
     == if left == ":|" and right == "|:" {
       "C D"
@@ -103,7 +103,7 @@ test "a blank between any two bar lines is an empty bar, unless two repeats meet
 }
 
 test "a repeat sign may be alone at either end of a line" {
-  chart = read(each("| C |:\n| D | E :|", "| C |\n|:\n| D | E |\n:|", "| C |: D | E |\n:| x2"))
+  chart = chart_of(each("| C |:\n| D | E :|", "| C |\n|:\n| D | E |\n:|", "| C |: D | E |\n:| x2"))
   expect chart.bars.map(bar => (bar.opens_repeat, bar.closes_repeat))
     == [(false, false), (true, false), (false, true)]
 }
@@ -135,7 +135,7 @@ fn bars_seen(line: [Str]) -> List<Text>? {
 }
 
 fn is_misread(line: [Str]) -> Bool {
-  chart = read("| F |\n{line.join(" ")}\n| F |") catch e { return e.line != 3 }
+  chart = chart_of("| F |\n{line.join(" ")}\n| F |") catch e { return e.line != 3 }
   bars = chart.bars
     .filter(bar => bar.line == 3)
     .map(bar => bar.slots.map(slot => sheet.slot_name(slot, chord => chord.name())).join(" "))
@@ -151,7 +151,7 @@ test "a line that's read has just the bars between its bar lines, and no music o
 }
 
 fn numbers_an_ending(word: Str) -> Bool {
-  chart = read("| C |\n|{word} D |") catch _ { return false }
+  chart = chart_of("| C |\n|{word} D |") catch _ { return false }
   not chart.bars[1].ending.is_empty()
 }
 
@@ -159,7 +159,7 @@ test "a word may name a section just when it can't number an ending" {
   padding = each("", " ")
   bars = each(" | D |", "\n| D |")
   for word in runs_of(["0", "1", "2", "9", ",", ".", "A"]).map(run => run.join("")) {
-    answer = read("| C |\n[{padding}{word}{padding}]{bars}").sections[0].name catch e {
+    answer = chart_of("| C |\n[{padding}{word}{padding}]{bars}").sections[0].name catch e {
       "refused at line {e.line}"
     }
 

@@ -1,12 +1,17 @@
 // Helpers that the tests of several modules share.
-import ./chart
+import ./chart { Chart }
 import ./chord { Detail }
+import ./library { ChartFile, Library }
 import ./progression { Progression, Sound }
 import ./tune { Tune }
 
-pub fn tune_of(bars: Str) -> Tune {
-  Tune.new(chart.parse(chart.split("Title: Test\n" + bars)[0]))
-}
+pub fn chart_of(bars: Str) -> Chart { chart.parse(chart.split("Title: Test\n" + bars)[0]) }
+
+pub fn tune_of(bars: Str) -> Tune { Tune.new(chart_of(bars)) }
+
+pub fn library_of(text: Str) -> Library { Library.new([ChartFile { name: "set.chart", text }]) }
+
+pub fn titles(library: Library) -> List<Text> { library.tunes.map(tune => tune.chart.title) }
 
 pub fn pattern_of(symbols: Str, detail: Detail = :exact) -> List<Sound> {
   Progression.new(symbols.words().map(symbol => chord.parse(symbol)?.harmony()), detail).changes

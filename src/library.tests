@@ -2,13 +2,11 @@ import random
 import ./arranger { arrange }
 import ./chord { Detail }
 import ./excerpt
-import ./fixtures { line_endings, pattern_of, suspensions }
-
-fn titles(library: Library) -> List<Text> { library.tunes.map(tune => tune.chart.title) }
+import ./fixtures { library_of, line_endings, pattern_of, suspensions, titles }
 
 test "a mistake is named with its line, and costs only its own chart" {
   text = "Title: b\n| C |\nTitle: Wrong\n|: C |\nTitle: C\n| H |\nTitle: A\n| C |"
-  library = Library.new([ChartFile { name: "set.chart", text }])
+  library = library_of(text)
   expect titles(library) == ["A", "b"]
   expect library.problems == [
     "set.chart:4: this repeat has no :| to close it (in Wrong)",
@@ -18,7 +16,7 @@ test "a mistake is named with its line, and costs only its own chart" {
 
 test "a chart with no title is named by the one above it, if that has one" {
   text = "| C |\nTitle: A\n| C |\nTitle:\n| C |"
-  expect Library.new([ChartFile { name: "set.chart", text }]).problems == [
+  expect library_of(text).problems == [
     "set.chart:1: a chart begins with Title: and a name (in a chart with no title)",
     "set.chart:4: a chart begins with Title: and a name (in the chart after A)",
   ]
@@ -55,12 +53,10 @@ test "no damage to a chart costs its neighbors" (choices: List<u8>, junk: Text) 
   ]
   damaged = choices.map(choice => pieces[choice % pieces.size]).join("")
   text = "Title: Before\n| C |\nTitle: Damaged\n{damaged}\nTitle: Past\n| C |"
-  library = Library.new([ChartFile { name: "set.chart", text }])
+  library = library_of(text)
   expect titles(library).has("Before") and titles(library).has("Past")
   expect titles(library).has("Damaged") or not library.problems.is_empty()
 }
-
-fn library_of(text: Str) -> Library { Library.new([ChartFile { name: "set.chart", text }]) }
 
 // Its form is at its foot, to show that the chart isn't cut short.
 const opener = "Title: Opener\nKey: C\n[A] | C | F |\nForm: A A\n"
@@ -225,14 +221,19 @@ test "a chart that a stray line may have cut short is named" {
   ]
 }
 
+// Checks that a chart is left out for this mistake, and that the chart below it still loads.
+fn expect_refused(title: Str, bars: Str, line: Size, message: Str) {
+  library = library_of("Title: {title}\n{bars}\n{opener}")
+  expect titles(library) == ["Opener"]
+  expect library.problems == ["set.chart:{line}: {message} (in {title})"]
+}
+
 test "a short chart that would take days to play is left out, and named" {
   (text, line) = each(
     ("Form: {"A ".repeat(100)}\n[A] |: {"C | D | ".repeat(10)} E :| x99", 2),
     ("\n|: {"C D ".repeat(25)} {"| % ".repeat(50)} :| x99", 3),
   )
-  library = library_of("Title: Long\n{text}\n{opener}")
-  expect titles(library) == ["Opener"]
-  expect library.problems == ["set.chart:{line}: this plays more than 100,000 chords (in Long)"]
+  expect_refused("Long", text, line, "this plays more than 100,000 chords")
 }
 
 // Returns a line for each heading that's chosen, once, in the order that they're chosen.
@@ -279,10 +280,7 @@ test "a blank bar beside a repeat sign is refused, and costs only its own chart"
     "| C6 | F7 |   |: G7 | C6 :|",
     "|: C6 | F7 :|   | G7 | C6 |",
   )
-  library = library_of("Title: Blank\n{bars}\n{opener}")
-  expect titles(library) == ["Opener"]
-  expect library.problems
-    == ["set.chart:2: a bar is empty: write / to hold the chord, or N.C. (in Blank)"]
+  expect_refused("Blank", bars, 2, "a bar is empty: write / to hold the chord, or N.C.")
 }
 
 test "a chord outside the bar lines is refused, and costs only its own chart" {
@@ -296,9 +294,7 @@ test "a chord outside the bar lines is refused, and costs only its own chart" {
     ("|: Dm7 | G7 :| x3 C", "C {after}"),
     ("| Dm7 | G7 | %", "% {after}"),
   )
-  library = library_of("Title: Margin\n{bars}\n{opener}")
-  expect titles(library) == ["Opener"]
-  expect library.problems == ["set.chart:2: {message} (in Margin)"]
+  expect_refused("Margin", bars, 2, message)
 }
 
 // Returns the title and the bars of each match.
@@ -331,31 +327,25 @@ test "a section's name, a count and a repeat sign may be outside the bar lines" 
 }
 
 fn with_endings(first: Str, second: Str) -> Text {
-  "Title: Endings\n|: Dm7 | G7 |\n[{first}] | A7 :|\n[{second}] | Cmaj7 |\n"
+  "|: Dm7 | G7 |\n[{first}] | A7 :|\n[{second}] | Cmaj7 |"
 }
 
 test "an ending's number in brackets is refused, and costs only its own chart" {
   (first, second) = each(("1.", "2."), ("1,2.", "3."))
-  library = library_of(with_endings(first, second) + opener)
-  expect titles(library) == ["Opener"]
-  expect library.problems == [
-    "set.chart:3: an ending's number goes inside its first bar, as in |{first} G7 |,"
-      + " and not in brackets (in Endings)",
-  ]
+  message = "an ending's number goes inside its first bar, as in |{first} G7 |, and not in brackets"
+  expect_refused("Endings", with_endings(first, second), 3, message)
 }
 
 test "any other name with a number in it is a section" {
   (first, second) = each(("1", "2"), ("1st ending", "2nd ending"))
-  library = library_of(with_endings(first, second))
+  library = library_of("Title: Endings\n{with_endings(first, second)}\n")
   expect sound_bars(library) == 4 and matches(library, "G7 A7").size == 2
 }
 
 test "a line of bars in brackets is refused, and costs only its own chart" {
   bars = each("[Intro | Dm7 | G7 | Cmaj7 |]", "[| Dm7 | G7 | Cmaj7 |]", "[ Dm7 | G7 | Cmaj7 ]")
-  library = library_of("Title: Brackets\n{bars}\n| F | Bb7 | F |\n{opener}")
-  expect titles(library) == ["Opener"]
-  expect library.problems
-    == ["set.chart:2: a section's name can't have a | in it: bars go after its ] (in Brackets)"]
+  message = "a section's name can't have a | in it: bars go after its ]"
+  expect_refused("Brackets", "{bars}\n| F | Bb7 | F |", 2, message)
 }
 
 test "a section's line may end in a final bar line" {

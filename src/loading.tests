@@ -1,5 +1,6 @@
 import file_details
 import system { FakeDisk }
+import ./fixtures { titles }
 
 fn disk_with_charts() -> FakeDisk {
   var disk = FakeDisk.new()
@@ -13,8 +14,6 @@ fn disk_with_charts() -> FakeDisk {
 }
 
 with Fs, Disk, FileInfo, FileControl = disk_with_charts()
-
-fn titles(library: Library) -> List<Text> { library.tunes.map(tune => tune.chart.title) }
 
 test "a folder gives the charts in it and below it, apart from hidden ones" {
   library = load(["book"])

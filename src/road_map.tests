@@ -1,9 +1,10 @@
 import random
 import ./arranger { arrange }
+import ./fixtures { chart_of }
 
 // Returns the numbers of the bars that are played.
 fn played(bars: Str) -> Text {
-  order = play_order(chart.parse(chart.split("Title: Test\n" + bars)[0]))
+  order = play_order(chart_of(bars))
   order.map(bar => "{bar + 1}").join(" ")
 }
 

@@ -2,8 +2,7 @@ import random
 import ./arranger { Drawn }
 import ./builder { Builder, wander }
 import ./chord { Harmony }
-import ./fixtures { line_endings, bars_named, three_tunes }
-import ./library { ChartFile, Library }
+import ./fixtures { bars_named, library_of, line_endings, three_tunes }
 import ./model
 import ./note { Pitch }
 
@@ -123,7 +122,7 @@ test "a medley may have 100,000 chords, held ones and breaks included, but no mo
 
 // Loads a score's text, and checks that it plays just the score's bars, each once.
 fn reloaded(score: Score) -> Tune {
-  library = Library.new([ChartFile { name: "medley.chart", text: score.chart_text() }])
+  library = library_of(score.chart_text())
   expect library.problems.is_empty() and library.tunes.size == 1
   tune = library.tunes[0]
   expect tune.chart.warning() is none and tune.chart.title == score.title
@@ -202,8 +201,7 @@ test "a part says who it's for, and has that instrument's key, comments and chor
 
 // Checks that a part loads as the concert chart does, but for its spelling.
 fn expect_part_in_concert_pitch(builder: Builder, instrument: Instrument, moved: Pitch) {
-  text = score_of(builder, instrument, moved).chart_text()
-  library = Library.new([ChartFile { name: "part.chart", text }])
+  library = library_of(score_of(builder, instrument, moved).chart_text())
   expect library.problems.is_empty() and library.tunes.size == 1
   (part, concert) = (library.tunes[0], reloaded(score_of(builder, :concert, moved)))
   expect part.chart.title == concert.chart.title and part.steps == concert.steps

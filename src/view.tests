@@ -5,8 +5,7 @@ import system { FakeDisk }
 import extra/tui { Frame }
 import ./arranger { arrange }
 import ./builder { wander }
-import ./fixtures { suspensions, three_tunes }
-import ./library { ChartFile }
+import ./fixtures { library_of, suspensions, three_tunes }
 import ./loading
 import ./model
 import ./note { Pitch }
@@ -36,7 +35,7 @@ const charts = """
 type Desk { library: Library, app: App, session: ui.Session }
 
 fn Desk.new(text: Str = charts, size: (Int, Int) = (80, 24)) -> Desk {
-  library = Library.new([ChartFile { name: "set.chart", text }])
+  library = library_of(text)
   Desk { library, app: App.new(library), session: ui.Session.new(size) }
 }
 
