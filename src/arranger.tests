@@ -2,8 +2,11 @@
 // chart by how it was built, and uses none of the program's code.
 import random { Rng }
 
-// Few roots, so that progressions recur. Kinds 0 and 1 are one family, as are 2 and 3. The bass is
-// counted from the root.
+// The first two are one family, as are the last two.
+pub const kinds = ["", "6", "7", "13"]
+
+// Few roots, so that progressions recur. `kind` is an index in `kinds`, and the bass is counted
+// from the root.
 pub data Drawn { root: Int, kind: Int, bass: Int }
 
 // One sounding of a slot. `step` counts the bars played before, and `chord` is none in a break.
@@ -20,12 +23,16 @@ pub fn Drawn.up(self, semitones: Int) -> Drawn { Drawn { ..self, root: (@root + 
 
 pub fn Drawn.symbol(self, edit rng: Rng) -> Text {
   bass = if @bass == 0 { "" } else { "/" + spelled(@root + @bass, edit rng) }
-  spelled(@root, edit rng) + ["", "6", "7", "13"][@kind] + bass
+  spelled(@root, edit rng) + kinds[@kind] + bass
 }
 
 const spellings = ["B# C# D D# E E# F# G G# A A# B", "C Db D Eb Fb F Gb G Ab A Bb Cb"]
 
-fn spelled(pitch: Int, edit rng: Rng) -> Text { spellings[rng.below(2)].words().list()[pitch % 12] }
+pub fn note_name(pitch: Int, is_sharp: Bool) -> Text {
+  spellings[if is_sharp { 0 } else { 1 }].words().list()[pitch % 12]
+}
+
+fn spelled(pitch: Int, edit rng: Rng) -> Text { note_name(pitch, is_sharp: rng.below(2) == 0) }
 
 type Mark = chord(Drawn) | no_chord | hold | last_bar
 

@@ -1,5 +1,5 @@
 import random
-import ./arranger { Drawn }
+import ./arranger { Drawn, kinds }
 import ./builder { Builder, wander }
 import ./chord { Harmony }
 import ./fixtures { bars_named, library_of, line_endings, three_tunes }
@@ -63,7 +63,7 @@ test "a tune of one bar that goes on from its top gives two bars" {
 }
 
 fn heard(drawn: Drawn) -> Harmony {
-  written = chord.parse("C" + ["", "6", "7", "13"][drawn.kind]) else panic("not a chord")
+  written = chord.parse("C" + kinds[drawn.kind]) else panic("not a chord")
   Harmony { root: drawn.root, tones: written.tones, bass: drawn.bass }
 }
 

@@ -1,5 +1,5 @@
 import random
-import ./arranger { arrange }
+import ./arranger { arrange, kinds, note_name }
 import ./fixtures { pattern_of, tune_of }
 import ./model
 
@@ -58,23 +58,17 @@ test "a tune can't start by holding a chord" {
   expect tune_of(each("| / C |", "|: % | C :|")) fails Mistake { line: 2, .. }
 }
 
-// Few roots, so that progressions recur. Qualities 0 and 1 are one family, as are 2 and 3.
+// Few roots, so that progressions recur.
 type Root = Int where 0 <= it < 3
-type Kind = Int where 0 <= it < 4
-data Drawn { root: Root, kind: Kind, is_sharp: Bool }
+type Kind = Int where 0 <= it < kinds.size
 
-fn Drawn.symbol(self, key: Int) -> Text {
-  names = if @is_sharp {
-    "B# C# D D# E E# F# G G# A A# B"
-  } else {
-    "C Db D Eb Fb F Gb G Ab A Bb Cb"
-  }
+// A bar of one chord. Unlike a chart that comes from a seed, a list of these can be shrunk.
+data PlainBar { root: Root, kind: Kind, is_sharp: Bool }
 
-  names.words().list()[(@root * 5 + key) % 12] + ["", "6", "7", "13"][@kind]
-}
+fn PlainBar.symbol(self, key: Int) -> Text { note_name(@root * 5 + key, @is_sharp) + kinds[@kind] }
 
 // The runs of bars that hold one chord, each as its root, its kind and its bar numbers.
-fn model_runs(bars: [Drawn], detail: Detail) -> List<(Int, Int, List<Int>)> {
+fn model_runs(bars: [PlainBar], detail: Detail) -> List<(Int, Int, List<Int>)> {
   var runs = List<(Int, Int, List<Int>)>()
   for index, bar in bars {
     kind = if detail is :simple { bar.kind / 2 } else { bar.kind }
@@ -89,7 +83,7 @@ fn model_runs(bars: [Drawn], detail: Detail) -> List<(Int, Int, List<Int>)> {
 }
 
 // Tries every key at every chord.
-fn model_matches(bars: [Drawn], query: [Drawn], detail: Detail) -> List<List<Int>> {
+fn model_matches(bars: [PlainBar], query: [PlainBar], detail: Detail) -> List<List<Int>> {
   runs = model_runs(bars, detail)
   wanted = model_runs(query, detail)
   var found = List<List<Int>>()
@@ -107,9 +101,9 @@ fn model_matches(bars: [Drawn], query: [Drawn], detail: Detail) -> List<List<Int
 }
 
 test "a query in any key and spelling finds what a plain model does" (
-  first: Drawn,
-  rest: List<Drawn>,
-  asked: [Drawn; 3],
+  first: PlainBar,
+  rest: List<PlainBar>,
+  asked: [PlainBar; 3],
   tune_key: u8,
   query_key: u8,
   detail: Detail,
@@ -117,7 +111,7 @@ test "a query in any key and spelling finds what a plain model does" (
   bars = [first] + rest
   text = "|" + bars.map(bar => bar.symbol(tune_key) + "|").join("")
   for query in [copy asked[..1], copy asked[..2], copy asked[..], copy bars.last_items(4)] {
-    typed = query.map(drawn => drawn.symbol(query_key)).join(" ")
+    typed = query.map(bar => bar.symbol(query_key)).join(" ")
     expect matched_bars(text, typed, detail) == model_matches(bars, query, detail)
 
     // Asking for simpler chords never loses a tune.
