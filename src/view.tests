@@ -2,66 +2,18 @@
 import io
 import random
 import system { FakeDisk }
-import extra/tui { Frame }
 import ./arranger { arrange }
 import ./builder { wander }
-import ./fixtures { library_of, suspensions, three_tunes }
+import ./desk {
+  Desk, charts, ctrl_o, ctrl_q, down, escape, left, medley_of_three, page_down, page_up, right,
+  too_small, up,
+}
+import ./fixtures { suspensions, three_tunes }
 import ./loading
 import ./model
 import ./note { Pitch }
 
 with Fs, Disk, FileInfo, FileControl = FakeDisk.new()
-
-const down = "\x1b[B"
-const right = "\x1b[C"
-const left = "\x1b[D"
-const page_up = "\x1b[5~"
-const page_down = "\x1b[6~"
-const escape = "\x1b"
-
-const charts = """
-  Title: Alpha
-  Composer: A. Writer
-  Key: Eb
-  [A]
-  |: Ebmaj7 | Cm7 |1. Fm7 | Bb7 :|
-  |2. F7 | E7 |
-  Title: Beta
-  | Am7 | D7 | Gmaj7 | Em7 | A7 | C#m7 F#7 | Bmaj7 |
-  Title: Gamma
-  | Dm9 | G13 | C6 |
-  """
-
-type Desk { library: Library, app: App, session: ui.Session }
-
-fn Desk.new(text: Str = charts, size: (Int, Int) = (80, 24)) -> Desk {
-  library = library_of(text)
-  Desk { library, app: App.new(library), session: ui.Session.new(size) }
-}
-
-fn Desk.frame(edit self) -> Frame {
-  @session.render((edit provider) => with ui.View = edit provider { show(edit @app, @library) })
-}
-
-// Returns the screen's lines after these keys, with runs of spaces squeezed.
-fn Desk.press(edit self, keys: Str) -> List<Text> {
-  @session.send_keys(keys)
-  @frame().text().lines().map(line => line.words().list().join(" "))
-}
-
-fn Desk.titles(edit self, keys: Str) -> Text {
-  screen = @press(keys)
-  ["Alpha", "Beta", "Gamma"].filter(title => screen.any(line => line.starts_with(title))).join(" ")
-}
-
-// Returns the chords that are highlighted in the chart after these keys, in the order written.
-fn Desk.highlighted(edit self, keys: Str) -> Text {
-  @session.send_keys(keys)
-  runs = @frame()
-    .runs()
-    .flat_map(row => row.filter(run => run.style.reverse and run.style.color == :yellow))
-  runs.map(run => run.text).join(" ").words().list().join(" ")
-}
 
 test "every tune is listed at first" {
   var desk = Desk.new()
@@ -101,7 +53,7 @@ test "the selected tune stays selected while the list changes around it" {
 test "charts that were left out are counted, and Ctrl-O says why" {
   var desk = Desk.new(charts + "\nTitle: Delta\n| H |")
   expect desk.press("").has("1 chart or file left out. Ctrl-O says why.")
-  expect desk.press("\x0f").any(line => line.contains("set.chart:12: H isn't a chord (in Delta)"))
+  expect desk.press(ctrl_o).any(line => line.contains("set.chart:12: H isn't a chord (in Delta)"))
   expect desk.titles(escape) == "Alpha Beta Gamma"
 }
 
@@ -287,16 +239,6 @@ test "whatever line strays into a chart, it never opens as whole without its las
   expect screen.has("This chart may be cut short: it was read only up to line 4.") != is_whole
 }
 
-// Returns the words on each row inside the chart's panel, after these keys.
-fn Desk.chart_rows(edit self, keys: Str) -> List<List<Text>> {
-  screen = @press(keys)
-  top = screen.find_where(line => line.starts_with("╭")) else return []
-  rows = screen[top + 1..]
-  rows[..rows.find_where(line => not line.starts_with("│")) else rows.size].map(
-    line => line.replace("│", "").words().map(word => copy word)
-  )
-}
-
 const wide = """
   Title: Wide
   [Saxophone soli]
@@ -334,13 +276,6 @@ test "a bar that fills several pages opens at the match" {
   expect desk.press("").any(line => line.contains("Bars 1-1 of 2."))
 }
 
-fn Desk.of_samples(size: (Int, Int)) -> Desk {
-  library = Library.sample()
-  Desk { library, app: App.new(library), session: ui.Session.new(size) }
-}
-
-const too_small = "The window is too small."
-
 test "a window that's too small says so, follows no link, and has the tune again once enlarged" {
   var desk = Desk.of_samples(each((60, 6), (60, 10)))
   expect desk.press("dm7 g7 cmaj7\t\r").has(too_small)
@@ -358,7 +293,7 @@ test "Escape and Ctrl-Q work in a window that's too small" {
   expect desk.press("dm7 g7 cmaj7\t\r").has(too_small)
   expect not desk.press(escape).has(too_small) and desk.app.trail.is_empty()
   expect desk.press("\r").has(too_small)
-  _ = desk.press("\x11")
+  _ = desk.press(ctrl_q)
   expect desk.session.has_quit()
 }
 
@@ -490,37 +425,6 @@ test "the help in a tune gives the keys that slide" {
   expect desk.press("dm7 g7 cmaj7\t\r").any(line => line.contains(", . slide"))
 }
 
-// Opens One, and follows links to Two and, from that tune's second match, to Three.
-fn Desk.at_three(size: (Int, Int) = (80, 24)) -> Desk {
-  var desk = Desk.new(three_tunes)
-  _ = desk.press("Dm7 G7\r")
-  desk.follow("Two")
-  expect desk.press(right)[1].ends_with("in bars 2-3 (2nd time)")
-  desk.follow("Three")
-  desk.session.resize(size)
-  desk
-}
-
-fn Desk.follow(edit self, title: Str) {
-  while not ui.highlighted_text(@frame()).contains(title) { _ = @press(down) }
-  expect @press("\r")[0].starts_with("{title} after")
-}
-
-// Returns the rows of the chart's panel that aren't blank, after these keys.
-fn Desk.sheet(edit self, keys: Str) -> List<Text> {
-  @chart_rows(keys).filter(row => not row.is_empty()).map(row => row.join(" "))
-}
-
-const medley_of_three: List<Text> = [
-  "One · bars 1-4 · same · in C",
-  "1 | C6 | Am7 | Dm7 | G7 |",
-  "Two · bars 2-5, 1-3 (1st time) · down 3 · in D",
-  "5 | Em7 | A7 | F#m7b5 | B7 |",
-  "9 | D6 | Em7 | A7 |",
-  "Three · bars 3-6 · down 5 · in Bm",
-  "12 | Gmaj7 | C9 | C9 | Bm6 |",
-]
-
 test "the medley of one tune is all of it, and Escape twice gives the list as it was" {
   var desk = Desk.new(three_tunes)
   expect desk.sheet("Dm7 G7\r.,,,,m")
@@ -645,7 +549,7 @@ test "the help in a tune has all of its keys, in one row if the window is short"
 
 test "+ and - move the whole medley, and each tune is spelled by itself" {
   var desk = Desk.at_three()
-  _ = desk.press("mi{down}\ri\x1b[A\r")
+  _ = desk.press("mi{down}\ri{up}\r")
   expect desk.sheet("+") == [
     "One · bars 1-4 · up 1 · in Db",
     "1 | Db6 | Bbm7 | Ebm7 | Ab7 |",
@@ -726,16 +630,9 @@ test "a list of links that was scrolled is as it was after the medley" {
   var text = "Title: Alpha\n| Cdim | F7 | G6 |\n"
   for number in 10..30 { text.add("Title: Tune {number}\n| F7 | G6 |\n") }
   var desk = Desk.new(text)
-  tune = desk.press("Cdim\r{down.repeat(each(0, 12, 19))}{"\x1b[A".repeat(each(0, 2, 9))}")
+  tune = desk.press("Cdim\r{down.repeat(each(0, 12, 19))}{up.repeat(each(0, 2, 9))}")
   _ = desk.press("m")
   expect desk.press(escape) == tune
-}
-
-// Chooses an instrument from the list of them, as a user would.
-fn Desk.choose(edit self, key: Str) {
-  _ = @press("i" + "\x1b[A".repeat(Int(@app.instrument)))
-  while @app.instrument.key != key { _ = @press(down) }
-  _ = @press("\r")
 }
 
 fn saved_lines(name: Str) -> List<Text> { io.read_text("./{name}").lines().map(line => copy line) }
