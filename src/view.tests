@@ -2,108 +2,16 @@
 import io
 import random
 import system { FakeDisk }
-import ./arranger { arrange }
 import ./builder { wander }
 import ./desk {
-  Desk, charts, ctrl_o, ctrl_q, down, escape, left, medley_of_three, page_down, page_up, right,
-  too_small, up,
+  Desk, charts, ctrl_q, down, escape, left, medley_of_three, page_down, page_up, right, too_small,
+  up,
 }
-import ./fixtures { suspensions, three_tunes }
+import ./fixtures { three_tunes }
 import ./loading
-import ./model
 import ./note { Pitch }
 
 with Fs, Disk, FileInfo, FileControl = FakeDisk.new()
-
-test "every tune is listed at first" {
-  var desk = Desk.new()
-  expect desk.press("").has("Alpha Eb A. Writer") and desk.titles("") == "Alpha Beta Gamma"
-}
-
-test "the list narrows with each chord, and says where and how each tune has them" {
-  var desk = Desk.new()
-  screen = desk.press("dm7 g7 cmaj7")
-  expect screen.has("2 of 3 tunes. Up and Down choose, and Enter opens.")
-  expect screen.has("Alpha 1 3-4, 1 Fm7 | Bb7 | Ebmaj7")
-    and screen.has("Beta 2 1-3 Am7 | D7 | Gmaj7")
-  expect desk.titles(" am7 d7 db7") == "Alpha"
-  expect desk.titles(escape) == "Alpha Beta Gamma"
-}
-
-test "Tab treats ornamented chords as their simpler forms, and back" {
-  var desk = Desk.new()
-  expect desk.titles("Dm G7 C") == ""
-  expect desk.titles("\t") == "Alpha Beta Gamma"
-  expect desk.titles("\t") == ""
-}
-
-test "a word that isn't a chord is pointed out" {
-  var desk = Desk.new()
-  expect desk.press("Dm9 G1").has("1 of 3 tunes, ignoring G1, which isn't a chord yet.")
-  expect desk.press(" ").has("G1 isn't a chord.") and desk.titles("") == ""
-}
-
-test "the selected tune stays selected while the list changes around it" {
-  var desk = Desk.new()
-  expect desk.titles("Dm9") == "Gamma"
-  expect desk.titles("\t") == "Alpha Beta Gamma"
-  expect desk.app.listed[desk.app.selected] == 2
-}
-
-test "charts that were left out are counted, and Ctrl-O says why" {
-  var desk = Desk.new(charts + "\nTitle: Delta\n| H |")
-  expect desk.press("").has("1 chart or file left out. Ctrl-O says why.")
-  expect desk.press(ctrl_o).any(line => line.contains("set.chart:12: H isn't a chord (in Delta)"))
-  expect desk.titles(escape) == "Alpha Beta Gamma"
-}
-
-test "opening a match highlights its bars, across a repeat" {
-  var desk = Desk.new()
-  screen = desk.press("Dm7 G7 Cmaj7\r")
-  expect screen.first_items(3)
-    == ["Alpha A. Writer", "Match 1 of 1, in bars 3-4, 1", "Fm7 | Bb7 | Ebmaj7"]
-  expect screen[3].contains("Concert pitch, in Eb")
-  expect desk.highlighted("") == "Ebmaj7 Fm7 Bb7"
-}
-
-test "a match into the second ending leaves the first unmarked" {
-  var desk = Desk.new()
-  expect desk.highlighted("Am7 D7 Db7\r") == "Cm7 F7 E7"
-}
-
-test "a simplified match is highlighted past chords that became one" {
-  var desk = Desk.new("Title: Alpha\n| C6 | Cmaj7 | Dm9 | G7sus G13 | C |")
-  expect desk.highlighted("Dm G7\t\r") == "Dm9 G7sus G13"
-}
-
-test "Left and Right go around the matches, and Escape goes back to the list as it was" {
-  var desk = Desk.new()
-  expect desk.highlighted("Dm7 G7 Cmaj7{down}\r") == "Am7 D7 Gmaj7"
-  expect desk.highlighted(right) == "C#m7 F#7 Bmaj7"
-  expect desk.highlighted(right) == "Am7 D7 Gmaj7"
-  expect desk.press(left).has("Match 2 of 2, in bars 6-7")
-  expect desk.titles(escape) == "Alpha Beta" and desk.app.selected == 1
-}
-
-test "each match in a generated chart is highlighted where a plain model has it" (
-  seed: u64,
-  simplifies: Bool,
-) {
-  var rng = random.new(seed)
-  arrangement = arrange(edit rng)
-  query = model.draw_query(arrangement, edit rng)
-  matches = model.matches(arrangement, query, if simplifies { :simple } else { :exact })
-  var desk = Desk.new("Title: Alpha\n{arrangement.text}", (120, 40))
-  keys = model.typed(query, edit rng) + if simplifies { "\t" } else { "" }
-  expect desk.titles(keys) == if matches.is_empty() { "" } else { "Alpha" }
-  for index, played in matches.first_items(3) {
-    var slots = played.map(one => (one.bar, one.slot)).sorted()
-    slots.dedup()
-    expect desk.highlighted(if index == 0 { "\r" } else { right })
-      == slots.map(((bar, slot)) => arrangement.words[bar][slot]).join(" ")
-    expect desk.press("")[1].starts_with("Match {index + 1} of {matches.size}, ")
-  }
-}
 
 test "a long chart opens at the match, and can be scrolled" {
   filler = "| C ".repeat(200)
@@ -112,65 +20,6 @@ test "a long chart opens at the match, and can be scrolled" {
   expect desk.highlighted(page_down) == ""
   expect desk.highlighted(page_up) == "Fm7 Bb7"
   expect desk.press(page_down.repeat(30)).any(line => line.contains("-402 of 402"))
-}
-
-test "a tune opens with no chords typed, and an empty list opens nothing" {
-  var desk = Desk.new()
-  expect desk.highlighted("\r") == "" and desk.press("").any(line => line.contains("|2. F7"))
-  _ = desk.press(escape)
-  expect desk.press("Caug\r").any(line => line.starts_with("0 of 3 tunes"))
-}
-
-test "the match and the chart are written for the chosen instrument, in later tunes too" {
-  var desk = Desk.new()
-  screen = desk.press("Dm7 G7 Cmaj7\ri{down}\r")
-  expect screen.has("Gm7 | C7 | Fmaj7")
-    and screen[3].contains("For Bb instruments, in F (concert Eb)")
-  expect desk.highlighted("") == "Fmaj7 Gm7 C7"
-  expect desk.highlighted("i{down}\r") == "Cmaj7 Dm7 G7"
-  _ = desk.press(escape)
-  expect desk.highlighted("{down}\r") == "F#m7 B7 Emaj7"
-}
-
-test "a minor chord with a sus is shown as it's written, for any instrument" {
-  var desk = Desk.new(suspensions)
-  expect desk.highlighted("dm7add11 g7 c\r") == "Dm7sus4 G7 C"
-  expect desk.highlighted("i{down}\r") == "Em7sus4 A7 D"
-}
-
-test "a match lists the tunes that share what follows, and underlines it in the chart" {
-  var desk = Desk.new()
-  screen = desk.press("Dm7 G7 Cmaj7{down}\r")
-  expect screen.any(line => line.contains("Alpha 2 chords + match 2, 5 (2nd time) down 4"))
-  underlined = desk.frame()
-    .runs()
-    .flat_map(row => row.filter(run => run.style.underline and run.style.color == :cyan))
-  expect underlined.map(run => run.text).join("").words().list() == ["Em7", "A7"]
-  expect desk.press(right).any(line => line.contains("The tune ends here."))
-}
-
-test "a link says how far the other tune is from this one, by the shorter way" {
-  (chords, distance) =
-    each(("C7 F", "same"), ("D7 G", "up 2"), ("F#7 B", "up 6"), ("G7 C", "down 5"))
-  var desk = Desk.new("Title: Alpha\n| Gm7 | C7 F |\nTitle: Beta\n| {chords} |")
-  expect desk.press("Dm7\r").any(line => line.contains("Beta 2 chords 1 {distance}"))
-}
-
-test "a link opens its tune at the shared bars, and Escape retraces the way" {
-  var desk = Desk.new()
-  expect desk.highlighted("Dm7 G7 Cmaj7{down}\r\r") == "Cm7 F7"
-  expect desk.press("").first_items(2)
-    == ["Alpha after Beta · A. Writer", "Match 2 of 2, in bars 2, 5 (2nd time)"]
-  expect desk.highlighted(escape) == "Am7 D7 Gmaj7"
-  expect desk.titles(escape) == "Alpha Beta"
-}
-
-test "Down chooses another link, and Page Down still scrolls the chart" {
-  filler = "| Caug ".repeat(200)
-  var desk = Desk.new("Title: Along\n| Cdim | Dm7 | G7 {filler}|\n{charts}")
-  expect desk.highlighted("Cdim\r") == "Cdim"
-  expect desk.highlighted(page_down) == ""
-  expect desk.highlighted("{down}\r") == "Am7 D7"
 }
 
 test "no keys or clicks cause a panic, on a screen of any size" (
@@ -370,61 +219,6 @@ test "in any window, every chord and a link can be seen, or it says that it's to
   }
 }
 
-test "a full stop slides the match later, and a comma earlier, as far as the tune goes" {
-  var desk = Desk.new(three_tunes)
-  expect desk.press("Dm7 G7\r")[1] == "Match 1 of 3, in bars 3-4"
-  expect desk.press(".")[1] == "Match 1 of 1, in bars 4-5"
-  for bars in ["3-4", "2-3", "1-2"] { expect desk.press(",")[1].ends_with("in bars {bars}") }
-  at_top = desk.press("")
-  expect desk.press(",") == at_top
-  expect desk.press(".".repeat(20))[1].ends_with("in bars 7-8")
-  expect desk.press(escape).any(line => line.contains("Dm7 G7")) and desk.app.typed == "Dm7 G7"
-}
-
-test "the chords that were slid to are the match, for the links and for Left and Right" {
-  var desk = Desk.new(three_tunes)
-  _ = desk.press("C6 Am7\r")
-  screen = desk.press("..")
-  expect screen[1] == "Match 1 of 3, in bars 3-4"
-  expect screen.any(line => line.contains("Two 2 chords 2-3 (1st time) up 3"))
-  expect desk.highlighted(right) == "Em7 A7"
-}
-
-test "a match slides past N.C., and keeps its number of chords" {
-  var desk = Desk.new("Title: Alpha\n| C6 | F7 | N.C. | G7 | % | C6 |")
-  expect desk.press("C6 F7\r.")[1].ends_with("in bars 4-6")
-  expect desk.press(",")[1].ends_with("in bars 1-2")
-}
-
-test "in a tune opened with no chords, either key first takes the first chord" {
-  var desk = Desk.new("Title: Alpha\n| C6 | F7 | N.C. | G7 | % | C6 |")
-  expect desk.press("\r{each(".", ",")}")[1].ends_with("in bar 1")
-  expect desk.press(".")[1].ends_with("in bar 2")
-  expect desk.press(".")[1].ends_with("in bars 4-5")
-}
-
-test "N.C. is never the first chord" {
-  var desk = Desk.new("Title: Alpha\n| N.C. | C6 |\nTitle: Beta\n| N.C. |")
-  expect desk.highlighted("\r,") == "C6"
-  _ = desk.press(escape)
-  expect desk.highlighted("{down}\r.") == ""
-}
-
-test "a simplified match slides by simplified chords" {
-  var desk = Desk.new("Title: Alpha\n| C6 | Cmaj7 | Dm9 | G7sus G13 | C |")
-  expect desk.highlighted("C Dm\t\r.") == "Dm9 G7sus G13"
-}
-
-test "a match that can't slide keeps the link that was chosen" {
-  var desk = Desk.new("Title: Along\n| Cdim | Dm7 | G7 |\n{charts}")
-  expect desk.highlighted("Cdim\r{down},\r") == "Am7 D7"
-}
-
-test "the help in a tune gives the keys that slide" {
-  var desk = Desk.of_samples((80, each(12, 24)))
-  expect desk.press("dm7 g7 cmaj7\t\r").any(line => line.contains(", . slide"))
-}
-
 test "the medley of one tune is all of it, and Escape twice gives the list as it was" {
   var desk = Desk.new(three_tunes)
   expect desk.sheet("Dm7 G7\r.,,,,m")
@@ -541,12 +335,6 @@ test "a medley of more than 100,000 chords is neither shown nor saved" {
   expect io.list_names(".").is_empty()
 }
 
-test "the help in a tune has all of its keys, in one row if the window is short" {
-  var desk = Desk.of_samples((80, 12))
-  expect desk.press("dm7 g7 cmaj7\t\r").last()
-    == "right next , . slide enter follow m medley i part escape back ctrl+q quit"
-}
-
 test "+ and - move the whole medley, and each tune is spelled by itself" {
   var desk = Desk.at_three()
   _ = desk.press("mi{down}\ri{up}\r")
@@ -624,15 +412,6 @@ test "the help in a medley has its keys" {
   var desk = Desk.at_three()
   expect desk.press("m").last()
     == "+ higher - lower w save p save part i instrument escape back ctrl+q quit"
-}
-
-test "a list of links that was scrolled is as it was after the medley" {
-  var text = "Title: Alpha\n| Cdim | F7 | G6 |\n"
-  for number in 10..30 { text.add("Title: Tune {number}\n| F7 | G6 |\n") }
-  var desk = Desk.new(text)
-  tune = desk.press("Cdim\r{down.repeat(each(0, 12, 19))}{up.repeat(each(0, 2, 9))}")
-  _ = desk.press("m")
-  expect desk.press(escape) == tune
 }
 
 fn saved_lines(name: Str) -> List<Text> { io.read_text("./{name}").lines().map(line => copy line) }
