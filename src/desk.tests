@@ -16,7 +16,7 @@ pub const escape = "\x1b"
 pub const ctrl_o = "\x0f"
 pub const ctrl_q = "\x11"
 
-pub const too_small = "The window is too small."
+pub const too_small_message = "The window is too small."
 
 pub const charts = """
   Title: Alpha
