@@ -42,6 +42,14 @@ pub const suspensions = """
   | D7sus4 | G7 | C |
   """
 
+pub const with_a_break = """
+  Title: Break
+  | C6 | F7 | NC | G7 | C6 |
+
+  Title: Other
+  | Ebm | Adim |
+  """
+
 // Reads "3-5, 1" as the indexes 2, 3, 4 and 0.
 pub fn bars_named(numbers: Str) -> List<Int> {
   numbers.split(',').list().flat_map(run => {

@@ -1,4 +1,5 @@
 import ./desk { Desk, charts, down, escape, page_down, right, up }
+import ./fixtures { with_a_break }
 
 test "a match lists the tunes that share what follows, and underlines it in the chart" {
   var desk = Desk.new()
@@ -9,6 +10,16 @@ test "a match lists the tunes that share what follows, and underlines it in the 
     .flat_map(row => row.filter(run => run.style.underline and run.style.color == :cyan))
   expect underlined.map(run => run.text).join("").words().list() == ["Em7", "A7"]
   expect desk.press(right).any(line => line.contains("The tune ends here."))
+}
+
+test "if a break comes next, or no other tune has what follows, the panel says so" {
+  (typed, bars, reason) = each(
+    ("C6 F7", "bars 1-2", "A break (N.C.) comes next."),
+    ("C6", "bar 1", "No other tune has them."),
+  )
+  var desk = Desk.new(with_a_break)
+  screen = desk.press("{typed}\r")
+  expect screen[1].ends_with("in {bars}") and screen.any(line => line.contains(reason))
 }
 
 test "a link says how far the other tune is from this one, by the shorter way" {
@@ -33,6 +44,14 @@ test "Down chooses another link, and Page Down still scrolls the chart" {
   expect desk.highlighted("Cdim\r") == "Cdim"
   expect desk.highlighted(page_down) == ""
   expect desk.highlighted("{down}\r") == "Am7 D7"
+}
+
+test "a link that was followed is still the chosen one after Escape" {
+  var desk = Desk.of_samples((80, 24))
+  linked = desk.press("dm7 g7 cmaj7\t\r{down}\r")
+  expect linked[0].starts_with("Ain't Misbehavin' after")
+  expect desk.press(escape)[0].starts_with("After You've Gone")
+  expect desk.press("\r") == linked
 }
 
 test "a list of links that was scrolled is as it was after the medley" {

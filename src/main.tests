@@ -20,6 +20,16 @@ test "Ctrl-Q quits, and the terminal is put back" {
   expect Stdout.out.contains("Fm7")
 }
 
+test "Ctrl-Q in a dialog is a success too" {
+  run_as_written()
+  (keys, shown) = each(("\ri", "piccolo"), ("\x0f", "H7"))
+  Env.arguments = ["set.chart"]
+  Fs.files["set.chart"] = copy "Title: Wrong\n| H7 |\nTitle: Sound\n| C |".bytes
+  Stdin.after(1s, keys)
+  Stdin.after(2s, "\x11")
+  expect main() == 0 and Stdout.out.contains(shown)
+}
+
 test "Ctrl-C isn't a success" {
   run_as_written()
   Stdin.after(1s, "\x03")

@@ -49,6 +49,29 @@ test "the last tune plays to its end, from where its link named" {
     and desk.press("")[2] == "C7 | Bbmaj7"
 }
 
+test "a tune's form is named above it, and played in a medley" {
+  var desk = Desk.new("""
+    Title: One
+    | Cdim | F7 | G6 |
+
+    Title: Two
+    Composer: A. Writer
+    Form: Head, Solo 1, Head
+    [Head] | G7 | A6 |
+    [Solo 1] | Bm |
+    """)
+  _ = desk.press("Cdim\r\r")
+  expect desk.frame().text().lines()[0].trim_end()
+    == "Two  after One · played Head, Solo 1, Head · A. Writer"
+  expect desk.sheet("m") == [
+    "One · bar 1 · same",
+    "1 | Cdim |",
+    "Two · bars 1-3, 1-2 (1st time) · down 2",
+    "2 | F7 | G6 | Am | F7 |",
+    "6 | G6 |",
+  ]
+}
+
 test "a medley keeps its ornaments after a simplified search" {
   var desk = Desk.of_samples((80, 24))
   expect desk.sheet("dm7 g7 cmaj7\t\r\rm") == [

@@ -5,7 +5,7 @@ import tasks
 import extra/term_ui as ui
 import ./builder { wander }
 import ./desk { Desk, down, medley_of_three, too_small_message }
-import ./fixtures { three_tunes }
+import ./fixtures { three_tunes, with_a_break }
 import ./loading
 import ./note { Pitch }
 
@@ -112,6 +112,12 @@ test "a medley that's been moved is saved as it's shown, in a new file each time
   expect lines.has("Key: Db") and lines.has("| Db6 | Bbm7 | Ebm7 | Ab7 |")
 }
 
+test "NC is saved as N.C." {
+  var desk = Desk.new(with_a_break)
+  _ = desk.press("C6 F7\rmw")
+  expect saved_lines("medley-1.chart").has("| C6 | F7 | N.C. | G7 |")
+}
+
 test "if saving fails, it says why and keeps the medley" {
   var desk = Desk.at_three()
   Fs.free_bytes = 10
@@ -200,6 +206,17 @@ test "the altos' part of a medley from the samples" {
   lines = saved_lines("medley-Eb-1.chart")
   expect lines.has("Key: G") and bars_in(lines).size == 28
   expect bars_in(lines)[16..22] == ["Cmaj7", "Cmaj7", "Cm7", "F9", "Gmaj7", "F7"]
+}
+
+test "a medley from the samples is saved for the band and for the trumpets" {
+  var desk = Desk.of_samples((80, 24))
+  _ = desk.press("dm7 g7 cmaj7\t\ri{down}\r\rmwp")
+  expect io.list_names(".") == ["medley-1.chart", "medley-Bb-1.chart"]
+  (concert, trumpets) = (saved_lines("medley-1.chart"), saved_lines("medley-Bb-1.chart"))
+  title = "Title: Medley: After You've Gone / Avalon"
+  expect concert[..2] == [title, "Key: Bb"]
+  expect trumpets[..3] == [title, "For: Bb instruments", "Key: C"]
+  expect bars_in(concert).size == 28 and bars_in(trumpets).size == 28
 }
 
 test "any saved part has just the comments, bars and chords that are on the screen" (

@@ -1,4 +1,5 @@
-import ./desk { Desk, charts, ctrl_o, escape }
+import ./desk { Desk, charts, ctrl_o, ctrl_q, escape }
+import ./fixtures { with_a_break }
 
 test "every tune is listed at first" {
   var desk = Desk.new()
@@ -22,6 +23,12 @@ test "Tab treats ornamented chords as their simpler forms, and back" {
   expect desk.titles("\t") == ""
 }
 
+test "an empty list suggests Tab only while the chords are exact" {
+  var desk = Desk.new(with_a_break)
+  expect desk.press("F7 G7").has("0 of 2 tunes. Tab also looks for chords with other ornaments.")
+  expect desk.press("\t").has("0 of 2 tunes.")
+}
+
 test "a word that isn't a chord is pointed out" {
   var desk = Desk.new()
   expect desk.press("Dm9 G1").has("1 of 3 tunes, ignoring G1, which isn't a chord yet.")
@@ -40,4 +47,18 @@ test "charts that were left out are counted, and Ctrl-O says why" {
   expect desk.press("").has("1 chart or file left out. Ctrl-O says why.")
   expect desk.press(ctrl_o).any(line => line.contains("set.chart:12: H isn't a chord (in Delta)"))
   expect desk.titles(escape) == "Alpha Beta Gamma"
+}
+
+test "each copy of a faulty chart is reported, and Ctrl-Q quits from the reasons" {
+  var desk = Desk.new("Title: Wrong\n| H7 |\nTitle: Sound\n| C |\n".repeat(2))
+  list = desk.press("")
+  expect list.count(line => line == "Sound") == 1
+  expect list.has("2 charts or files left out. Ctrl-O says why.")
+  reasons = desk.press(ctrl_o)
+  for number in [2, 6] {
+    expect reasons.any(line => line.contains("set.chart:{number}: H7 isn't a chord (in Wrong)"))
+  }
+
+  _ = desk.press(ctrl_q)
+  expect desk.session.has_quit()
 }

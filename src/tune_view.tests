@@ -1,7 +1,7 @@
 import random
 import ./arranger { arrange }
 import ./desk { Desk, charts, down, escape, left, right }
-import ./fixtures { suspensions, three_tunes }
+import ./fixtures { suspensions, three_tunes, with_a_break }
 import ./model
 
 // ## Opening a tune at its matches
@@ -61,6 +61,12 @@ test "a tune opens with no chords typed, and an empty list opens nothing" {
   expect desk.press("Caug\r").any(line => line.starts_with("0 of 3 tunes"))
 }
 
+test "NC is shown as N.C." {
+  var desk = Desk.new(with_a_break)
+  expect desk.library.problems.is_empty()
+  expect desk.sheet("C6 F7\r") == ["1 | C6 | F7 | N.C. | G7 |", "5 | C6 |"]
+}
+
 // ## Instruments
 
 test "the match and the chart are written for the chosen instrument, in later tunes too" {
@@ -78,6 +84,12 @@ test "a minor chord with a sus is shown as it's written, for any instrument" {
   var desk = Desk.new(suspensions)
   expect desk.highlighted("dm7add11 g7 c\r") == "Dm7sus4 G7 C"
   expect desk.highlighted("i{down}\r") == "Em7sus4 A7 D"
+}
+
+test "a chart for C instruments keeps its spelling" {
+  var desk = Desk.new("Title: Piano\nFor: C instruments\nKey: Cb\n| Cb7 | E#m |")
+  expect desk.library.problems.is_empty() and desk.press("").has("Piano Cb")
+  expect desk.sheet("\r") == ["1 | Cb7 | E#m |"]
 }
 
 // ## Sliding the match

@@ -1,7 +1,18 @@
 import system { FakeDisk }
-import ./desk { Desk, charts, down, escape, page_down }
+import ./desk { Desk, charts, ctrl_q, down, escape, page_down }
 
 with Fs, Disk, FileInfo, FileControl = FakeDisk.new()
+
+test "Escape closes the list of instruments and keeps the choice, and Ctrl-Q quits from it" {
+  var desk = Desk.of_samples((80, 24))
+  expect desk.press("dm7 g7 cmaj7\t\ri{down}").any(line => line.contains("Write the chords for"))
+  screen = desk.press(escape)
+  expect not screen.any(line => line.contains("Write the chords for"))
+  expect screen[0].starts_with("After You've Gone")
+  expect screen[3].contains("For Bb instruments, in C (concert Bb)")
+  _ = desk.press("i{ctrl_q}")
+  expect desk.session.has_quit()
+}
 
 test "no keys or clicks cause a panic, on a screen of any size" (
   choices: List<u8>,
