@@ -3,9 +3,11 @@ import ./chart { Chart }
 import ./chord { Detail }
 import ./library { ChartFile, Library }
 import ./progression { Progression, Sound }
+import ./reading
+import ./splitting
 import ./tune { Tune }
 
-pub fn chart_of(bars: Str) -> Chart { chart.parse(chart.split("Title: Test\n" + bars)[0]) }
+pub fn chart_of(bars: Str) -> Chart { reading.parse(splitting.split("Title: Test\n" + bars)[0]) }
 
 pub fn tune_of(bars: Str) -> Tune { Tune.new(chart_of(bars)) }
 

@@ -1,6 +1,7 @@
 // The band's tunes, and whatever couldn't be read as one.
 import unicode
-import ./chart { Source }
+import ./reading
+import ./splitting { Source }
 import ./tune { Tune }
 
 pub data ChartFile { name: Text, text: Text }
@@ -16,12 +17,12 @@ pub type Library {
 pub fn Library.new(files: [ChartFile], unread: [Text] = []) -> Library {
   var tunes = List<Tune>(), problems = copy unread, seen = Set<Text>()
   for file in files {
-    sources = chart.split(file.text)
+    sources = splitting.split(file.text)
     for index, source in sources {
       // A second copy of a chart would be listed twice, and be its own best link.
       text = source.text()
       if seen.has(text) { continue }
-      tune = Tune.new(chart.parse(source)) catch mistake {
+      tune = Tune.new(reading.parse(source)) catch mistake {
         name = chart_name(sources, index)
         problems.push("{file.name}:{mistake.line}: {mistake.message} (in {name})")
         continue

@@ -1,5 +1,6 @@
 import random
 import ./arranger { arrange }
+import ./chart
 import ./chord { Detail }
 import ./excerpt
 import ./fixtures { library_of, line_endings, pattern_of, suspensions, titles }

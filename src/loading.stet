@@ -2,8 +2,8 @@
 import file_details
 import io
 import system
-import ./chart
 import ./library { ChartFile, Library }
+import ./splitting
 
 // A file's device and inode, which are the same however its path is spelled.
 type Identity = (Int, Int)
@@ -81,7 +81,7 @@ fn Loader.read_file(edit self, path: Path) {
   // One accent in an older encoding mustn't cost every chart in the file.
   bytes = io.read(path)
   text = bytes.utf8_lossy()
-  if bytes.utf8() is none and chart.split(text).all(source => source.title() is none) {
+  if bytes.utf8() is none and splitting.split(text).all(source => source.title() is none) {
     fail io.error(path, :not_utf8)
   }
 

@@ -1,5 +1,6 @@
 import ./fixtures { chart_of }
 import ./sheet
+import ./splitting { split }
 
 fn first_chords(chart: Chart) -> Text {
   chart.bars.map(bar => if bar.slots[0] is :chord(first) { first.name() } else { "?" }).join(" ")

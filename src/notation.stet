@@ -1,0 +1,32 @@
+// The words and signs that a chart's lines are made of.
+import ./chart { Pass, Slot }
+import ./chord
+
+// Reads a line such as "Title: Avalon" as its name, in lower case, and its value.
+pub fn heading(text: Str) -> (Text, Str)? {
+  (name, rest) = text.cut(':')
+  value = try rest
+  if name.is_empty() or not name.bytes.all(byte => byte.is_letter()) { return none }
+  if value.starts_with("|") { return none }  // As in the bar Am:|
+  (name.lower_ascii(), value.trim())
+}
+
+pub fn parse_slot(word: Str) -> Slot? {
+  match word {
+    "/" => :hold
+    "%" => :last_bar
+    "N.C." | "NC" => :no_chord
+    else => :chord(try chord.parse(word))
+  }
+}
+
+pub fn is_count(word: Str) -> Bool { word.starts_with("x") }
+
+pub fn parse_ending(word: Str) -> List<Pass>? {
+  numbers = try word.strip_suffix(".")
+  var passes = List<Pass>()
+  for number in numbers.split(',') { passes.push(try parse_pass(number)) }
+  passes
+}
+
+pub fn parse_pass(digits: Str) -> Pass? { Pass.of(try digits.parse_digits(10)) }
