@@ -1,6 +1,7 @@
 // Helpers that the tests of several modules share.
 import ./chart { Chart }
 import ./chord { Detail }
+import ./excerpt
 import ./library { ChartFile, Library }
 import ./progression { Progression, Sound }
 import ./reading
@@ -17,6 +18,31 @@ pub fn titles(library: Library) -> List<Text> { library.tunes.map(tune => tune.c
 
 pub fn pattern_of(symbols: Str, detail: Detail = :exact) -> List<Sound> {
   Progression.new(symbols.words().map(symbol => chord.parse(symbol)?.harmony()), detail).changes
+}
+
+// Returns the title and the bars of each match.
+pub fn matches(library: Library, symbols: Str, detail: Detail = :exact) -> List<Text> {
+  library.tunes.flat_map(tune => {
+    tune.find(pattern_of(symbols, detail), detail)
+      .map(stretch => "{tune.chart.title} {excerpt.bar_numbers(tune, stretch, detail)}")
+  })
+}
+
+// Returns how many bars the only tune has, which has to have loaded with no problem or warning.
+pub fn sound_bars(library: Library) -> Size {
+  expect library.problems.is_empty() and library.tunes.size == 1
+  expect library.tunes[0].chart.warning() is none
+  library.tunes[0].chart.bars.size
+}
+
+// Its form is at its foot, to show that the chart isn't cut short.
+pub const opener = "Title: Opener\nKey: C\n[A] | C | F |\nForm: A A\n"
+
+// Checks that a chart is left out for this mistake, and that the chart below it still loads.
+pub fn expect_refused(title: Str, bars: Str, line: Size, message: Str) {
+  library = library_of("Title: {title}\n{bars}\n{opener}")
+  expect titles(library) == ["Opener"]
+  expect library.problems == ["set.chart:{line}: {message} (in {title})"]
 }
 
 pub const line_endings = ["\n", "\r\n", "\r", "\u{b}", "\u{c}", "\u{85}", "\u{2028}", "\u{2029}"]
