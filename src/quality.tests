@@ -1,3 +1,5 @@
+import ./fixtures { library_of, matches, suspensions }
+
 fn semitones(written: Str) -> List<Int> {
   tones = parse(written) else panic("{written} wasn't read")
   var found = List<Int>()
@@ -125,4 +127,25 @@ test "a sus adds its tone, and takes away only a major third" {
   base = each("", "m", "dim", "ø", "aug", "5") + each("", "6", "7", "9", "13", "maj7")
   (sus, added) = each(("sus", "add11"), ("sus4", "add11"), ("sus2", "add9"))
   expect semitones(base + sus) == semitones(base + added).filter(semitone => semitone != 4)
+}
+
+test "a minor seventh with a sus is found as a minor chord, and not as a dominant" {
+  library = library_of(suspensions)
+  expect matches(library, "Dm7 G7 C", :simple) == ["Minor 1-4"]
+  expect matches(library, "D7 G7 C", :simple) == ["Dominant 1-3"]
+  expect matches(library, each("Dm7add11 G7 C", "Em7sus4 A7 D")) == ["Minor 2-4"]
+  expect matches(library, "D7sus4 G7 C") == ["Dominant 1-3"]
+}
+
+test "a triad with a sus is found as minor just when it's written with an m" {
+  library = library_of("""
+    Title: Fourth
+    | Dmsus4 | G7 | C |
+    Title: Second
+    | Dmsus2 | G7 | C |
+    Title: Major
+    | Dsus4 | G7 | C |
+    """)
+  expect matches(library, "Dm G7 C", :simple) == ["Fourth 1-3", "Second 1-3"]
+  expect matches(library, "D G7 C", :simple) == ["Major 1-3"]
 }

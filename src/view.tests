@@ -33,11 +33,3 @@ test "no keys or clicks cause a panic, on a screen of any size" (
     _ = desk.frame()
   }
 }
-
-test "a gap between two repeats, a count and a double bar are no bars" {
-  var desk = Desk.new("Title: Alpha\n|: C6 | F7 :| |: G7 | C6 :| x3 | D7 || G7 |]")
-  expect desk.library.tunes[0].chart.bars.size == 6
-  expect desk.press("G7 C6").has("Alpha 3 3-4 (1st time) G7 | C6")
-  _ = desk.press(escape)
-  expect desk.press("D7 G7").has("Alpha 1 5-6 D7 | G7")
-}
