@@ -11,6 +11,15 @@ pub fn heading(text: Str) -> (Text, Str)? {
   (name.lower_ascii(), value.trim())
 }
 
+// The name that begins a line such as "[A] | C |", and what follows it. `rest` is none if the ] is
+// missing.
+pub data SectionLabel { name: Str, rest: Str? }
+
+pub fn section_label(text: Str) -> SectionLabel? {
+  (name, rest) = (try text.strip_prefix("[")).cut(']')
+  SectionLabel { name: name.trim(), rest }
+}
+
 pub fn parse_slot(word: Str) -> Slot? {
   match word {
     "/" => :hold

@@ -3,7 +3,7 @@ import unicode
 import ./chart { Bar, Chart, Form, Mistake, Section, Slot }
 import ./chord
 import ./instrument { Instrument }
-import ./notation { heading, is_count, parse_ending, parse_pass, parse_slot }
+import ./notation { heading, is_count, parse_ending, parse_pass, parse_slot, section_label }
 import ./splitting { Source }
 
 type Reader {
@@ -38,9 +38,9 @@ fn Reader.mistake(self, message: Str) -> Mistake { Mistake { line: @line, messag
 
 fn Reader.read_line(edit self, text: Str) {
   if heading(text) is some((name, value)) { return @read_heading(name, value) }
-  label = text.strip_prefix("[") else return @read_bars(text)
-  (name, some(rest)) = label.cut(']') else fail @mistake("this section's name has no ]")
-  @begin_section(name.trim())
+  label = section_label(text) else return @read_bars(text)
+  rest = label.rest else fail @mistake("this section's name has no ]")
+  @begin_section(label.name)
   if not rest.is_blank() { @read_bars(rest) }
 }
 

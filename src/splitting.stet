@@ -1,6 +1,6 @@
 // Cuts a file into its charts, which takes some guessing where a title is damaged or missing.
 import unicode
-import ./notation { heading, is_count, parse_slot }
+import ./notation { heading, is_count, parse_slot, section_label }
 
 // The lines of one chart, without its comments and blank lines.
 pub type Source {
@@ -81,8 +81,8 @@ fn Outline.add(edit self, text: Str) {
     if has_bar(text) and not resembles_title(text) { @has_bars = true }
   }
 
-  if text.strip_prefix("[") is some(label) {
-    for word in label.cut(']').0.words() { @section_words.add(word) }
+  if section_label(text) is some(label) {
+    for word in label.name.words() { @section_words.add(word) }
   }
 }
 
@@ -118,7 +118,7 @@ fn Outline.reaches_bar(self, lines: [Line]) -> Bool {
 // Whether a line begins with Title:, give or take one key.
 fn resembles_title(text: Str) -> Bool {
   (start, _) = text.cut_text(": ")
-  if start.starts_with("[") and start.has(']') { return false }
+  if section_label(start)?.rest is not none { return false }
   word = letters_of(start)
   if text.lower_ascii().starts_with("title") or word == "titel" { return true }
   4 <= word.size <= 6 and [0, 1, 2, 3, 4].any(slip => {
@@ -142,13 +142,13 @@ fn letters_of(word: Str) -> Text {
   unicode.split_where(word, char => not unicode.is_letter(char)).join("").lower_ascii()
 }
 
-fn is_music(text: Str) -> Bool { text.has('|') or text.starts_with("[") }
+fn is_music(text: Str) -> Bool { text.has('|') or section_label(text) is not none }
 
 const signs_and_spaces = ascii_set("|:] \t")
 
 // Whether a line of music has more than a section's name, bar lines and counts.
 fn has_bar(text: Str) -> Bool {
-  bars = if text.starts_with("[") { text.cut(']').1 else "" } else { text }
+  bars = if section_label(text) is some(label) { label.rest else "" } else { text }
   bars.has('|')
     and bars.split_in(signs_and_spaces).any(word => not word.is_empty() and not is_count(word))
 }
