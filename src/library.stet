@@ -40,7 +40,7 @@ pub fn Library.new(files: [ChartFile], unread: [Text] = []) -> Library {
 fn chart_name(sources: [Source], index: Size) -> Text {
   if sources[index].title() is some(title) { return title }
   above = sources.get(index - 1)?.title() else return "a chart with no title"
-  if sources[index - 1].doubtful_end is none { return "the chart after {above}" }
+  if sources[index - 1].doubtful_end() is none { return "the chart after {above}" }
   "the chart after {above}, unless this line cuts {above} short"
 }
 

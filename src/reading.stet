@@ -21,13 +21,13 @@ pub fn parse(source: Source) -> Chart {
     fail Mistake { line: first.number, message: "a chart begins with Title: and a name" }
   }
 
-  var reader = Reader { chart: Chart { doubtful_end: source.doubtful_end } }
+  var reader = Reader { chart: Chart { doubtful_end: source.doubtful_end() } }
   for line in source.lines {
     reader.line = line.number
     reader.read_line(line.text)
   }
 
-  if source.ends_between_bars { reader.drop_lead_in() }
+  if source.ended_by is :heading_between_bars(_) { reader.drop_lead_in() }
   if reader.opening is some(line) { fail Mistake { line, message: "no bar follows this |:" } }
   reader.check_last_section()
   if reader.chart.bars.is_empty() { fail reader.mistake("this chart has no bars") }

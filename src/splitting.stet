@@ -3,14 +3,23 @@ import unicode
 import ./notation { heading, is_count, parse_slot, section_label }
 
 // The lines of one chart, without its comments and blank lines.
-pub type Source {
-  pub readonly lines: List<Line>,
-  pub readonly doubtful_end: Size? = none,
-  // Whether it was ended by a heading that has more bars below it.
-  pub readonly ends_between_bars: Bool = false,
-}
+pub type Source { pub readonly lines: List<Line>, pub readonly ended_by: Boundary = :end_of_file }
 
 pub data Line { number: Size, text: Text }
+
+pub type Boundary =
+  | end_of_file
+  | title  // It may have a slip in it, as Titel: does.
+  | stray_line(line: Size)
+  | heading_between_bars(line: Size)
+
+// Returns the line that ended it, if that may be a mistake of its own and no new chart at all.
+pub fn Source.doubtful_end(self) -> Size? {
+  match @ended_by {
+    :end_of_file | :title => none
+    :stray_line(line) | :heading_between_bars(line) => line
+  }
+}
 
 pub fn Source.text(self) -> Text { @lines.map(line => line.text).join("\n") }
 
@@ -27,15 +36,10 @@ pub fn split(file: Str) -> List<Source> {
   lines = lines_of(file)
   var sources = List<Source>(), above = Outline {}
   for index, line in lines {
-    is_between_bars =
-      above.has_bars and is_optional_heading(line.text) and above.reaches_bar(lines[index..])
-    if sources.is_empty() or is_between_bars or not above.is_continued_by(line.text) {
-      if not sources.is_empty() and not resembles_title(line.text) {
-        edit ended = sources[sources.size - 1]
-        ended.doubtful_end = line.number
-        ended.ends_between_bars = is_between_bars
-      }
-
+    if sources.is_empty() {
+      sources.push(Source { lines: [] })
+    } else if above.boundary_at(lines[index..]) is some(boundary) {
+      sources[sources.size - 1].ended_by = boundary
       sources.push(Source { lines: [] })
       above = Outline {}
     }
@@ -84,6 +88,17 @@ fn Outline.add(edit self, text: Str) {
   if section_label(text) is some(label) {
     for word in label.name.words() { @section_words.add(word) }
   }
+}
+
+// Returns how the first of these lines ends the chart, or none if it belongs to the chart.
+fn Outline.boundary_at(self, lines: [Line]) -> Boundary? {
+  line = lines[0]
+  if @has_bars and is_optional_heading(line.text) and @reaches_bar(lines) {
+    return :heading_between_bars(line.number)
+  }
+
+  if @is_continued_by(line.text) { return none }
+  if resembles_title(line.text) { :title } else { :stray_line(line.number) }
 }
 
 // The format has none of these, but they're no damaged titles either. They stay in their chart as

@@ -1,13 +1,13 @@
 import random
 import ./arranger { arrange }
-import ./chart
+import ./chart { Chart }
 import ./desk { Desk, escape }
 import ./fixtures { library_of, line_endings, matches, opener, sound_bars, titles }
-import ./library
+import ./library { Library }
 
 const no_title = "a chart begins with Title: and a name"
 
-fn opener_and_past(title: Str) -> library.Library {
+fn opener_and_past(title: Str) -> Library {
   library = library_of(
     opener + title + each("", "\n| G |", "\nComposer: X\n[B] | G |") + "\nTitle: Past\n| D |"
   )
@@ -15,9 +15,9 @@ fn opener_and_past(title: Str) -> library.Library {
   library
 }
 
-fn opener_cut_at(line: Size) -> chart.Chart {
+fn opener_cut_at(line: Size) -> Chart {
   above = opener.lines()[..line - 1].join("\n")
-  chart.Chart { ..library_of(above).tunes[0].chart, doubtful_end: line }
+  Chart { ..library_of(above).tunes[0].chart, doubtful_end: line }
 }
 
 // Returns each text that one slip of a key at `at` can make of this one.
@@ -88,8 +88,7 @@ test "a line that may or may not be a title keeps the chart above, with a warnin
       "Solos here",
     )
   )
-  expect library.tunes[0].chart
-    == chart.Chart { ..library_of(opener).tunes[0].chart, doubtful_end: 5 }
+  expect library.tunes[0].chart == Chart { ..library_of(opener).tunes[0].chart, doubtful_end: 5 }
   expect library.problems
     == ["set.chart:5: {no_title} (in the chart after Opener, unless this line cuts Opener short)"]
 }
@@ -237,8 +236,7 @@ test "whatever headings a tune with no title has, the one above is as it would b
   library = library_of("{above}{lead_in}{below}\nTitle: Past\n| D |")
   line = (above + lead_in).count("\n") + 1
   expect titles(library) == ["Opener", "Past"]
-  expect library.tunes[0].chart
-    == chart.Chart { ..library_of(above).tunes[0].chart, doubtful_end: line }
+  expect library.tunes[0].chart == Chart { ..library_of(above).tunes[0].chart, doubtful_end: line }
   expect library.problems.size == 1 and library.problems[0].starts_with("set.chart:{line}: ")
 }
 
