@@ -96,40 +96,54 @@ fn Reader.read_bars(edit self, text: Str) {
   plain = text.replace("|]", "||")
   cells = plain.split('|').list()
   if cells.size == 1 { fail @mistake("bars go between | signs") }
+  var follows_repeat = false
   for index, cell in cells {
-    if 0 < index < cells.size - 1 and is_blank_cell(cell) {
-      is_between_repeats =
-        cells[index - 1].ends_with(":") and not cell.has(':') and cells[index + 1].starts_with(":")
-      if is_between_repeats { continue }
-      fail @mistake("a bar is empty: write / to hold the chord, or N.C.")
+    margin: Margin? = match kind_of_cell(cells, index) {
+      :gap => continue
+      :blank_bar => fail @mistake("a bar is empty: write / to hold the chord, or N.C.")
+      :margin(side) => side
+      :between_bar_lines => none
     }
 
-    if cell.is_empty() { continue }
-    follows_repeat = cells[..index].last_where(before => not before.is_empty()) is some(before)
-      and before.ends_with(":")
-    position: Position = match index {
-      0 => :left_margin
-      _ if index == cells.size - 1 => :right_margin
-      else => :between_bar_lines
-    }
-
-    @read_cell(cell, position, follows_repeat: follows_repeat)
+    @read_cell(cell, margin, follows_repeat: follows_repeat)
+    follows_repeat = cell.ends_with(":")
   }
 }
 
-// A double bar and a :|: have nothing inside them, not even a space.
+// Bar lines cut a line into cells. Only a cell that has one on both sides can be a bar.
+type CellKind =
+  | gap  // There's nothing to read inside a double bar, or between two repeats.
+  | blank_bar
+  | margin(Margin)
+  | between_bar_lines
+
+// A margin may have a count or a repeat's dots. `complaint` is for a chord that's found there.
+table Margin | complaint: Str {
+  left       | "has no bar line before it: begin the line with |, or name a section as in [A]"
+  right      | "has no bar line after it: end the line with |"
+}
+
+fn kind_of_cell(cells: [Str], index: Size) -> CellKind {
+  cell = cells[index]
+  if cell.is_empty() { return :gap }
+  if index == 0 { return :margin(:left) }
+  if index == cells.size - 1 { return :margin(:right) }
+  if not is_blank_cell(cell) { return :between_bar_lines }
+  is_between_repeats =
+    cells[index - 1].ends_with(":") and not cell.has(':') and cells[index + 1].starts_with(":")
+  if is_between_repeats { :gap } else { :blank_bar }
+}
+
+// Whether it has spaces, and nothing else but the dots of repeat signs.
 fn is_blank_cell(cell: Str) -> Bool {
   inside = cell.trim_chars(":")
   not inside.is_empty() and unicode.trim(inside).is_empty()
 }
 
-// Where a cell is on its line. Only one that has a bar line on both sides can be a bar.
-type Position = left_margin | between_bar_lines | right_margin
-
-// Reads what's between two bar lines, or in a margin, including the dots of any repeat signs.
-fn Reader.read_cell(edit self, cell: Str, position: Position, follows_repeat: Bool) {
+// A cell includes the dots of the repeat signs on either side of it.
+fn Reader.read_cell(edit self, cell: Str, margin: Margin?, follows_repeat: Bool) {
   var inside = cell, bar = Bar { slots: [], line: @line }
-  if position is not :left_margin and inside.strip_prefix(":") is some(rest) {
+  if margin is not some(:left) and inside.strip_prefix(":") is some(rest) {
     @opening = @line
     inside = rest
   }
@@ -141,7 +155,7 @@ fn Reader.read_cell(edit self, cell: Str, position: Position, follows_repeat: Bo
       bar.ending = parse_ending(word)
         else fail @mistake("write an ending as in 1. or 1,2. with a space after it, not {word}")
     } else {
-      bar.slots.push(@read_slot(word, position))
+      bar.slots.push(@read_slot(word, margin))
     }
   }
 
@@ -149,15 +163,10 @@ fn Reader.read_cell(edit self, cell: Str, position: Position, follows_repeat: Bo
   if inside.ends_with(":") { @close_repeat() }
 }
 
-fn Reader.read_slot(self, word: Str, position: Position) -> Slot {
+fn Reader.read_slot(self, word: Str, margin: Margin?) -> Slot {
   slot = parse_slot(word) else fail @mistake("{word} isn't a chord")
-  match position {
-    :between_bar_lines => slot
-    :left_margin => fail @mistake(
-      "{word} has no bar line before it: begin the line with |, or name a section as in [A]"
-    )
-    :right_margin => fail @mistake("{word} has no bar line after it: end the line with |")
-  }
+  if margin is some(side) { fail @mistake("{word} {side.complaint}") }
+  slot
 }
 
 fn Reader.add_bar(edit self, take bar: Bar) {
