@@ -51,17 +51,17 @@ fn notice_of(save: Save) -> Text {
 // The bars are laid out as one chart, in which a section with no name gives each tune a new row.
 fn lay_out(score: Score, columns: Size) -> List<Row> {
   var chart = Chart {}
-  for passage in score.passages {
+  for leg in score.legs {
     chart.sections.push(Section { name: "", first_bar: chart.bars.size, line: 0 })
-    chart.bars.extend(passage.bars)
+    chart.bars.extend(leg.bars)
   }
 
   var rows = List<Row>(), next: Size = 0
   for row in take sheet.lay_out(chart, columns, chord => chord.name()) {
     if chart.sections.get(next)?.first_bar == row.first.bar {
-      passage = score.passages[next]
-      rows.append(text_rows(passage.caption, :caption, row.first, columns))
-      if passage.warning is some(warning) {
+      leg = score.legs[next]
+      rows.append(text_rows(leg.caption, :caption, row.first, columns))
+      if leg.warning is some(warning) {
         rows.append(text_rows(warning, :warning, row.first, columns))
       }
 

@@ -1,6 +1,6 @@
 // The words and signs that a chart's lines are made of.
 import ./chart { Pass, Slot }
-import ./chord
+import ./chord { Chord }
 
 // Reads a line such as "Title: Avalon" as its name, in lower case, and its value.
 pub fn heading(text: Str) -> (Text, Str)? {
@@ -26,6 +26,15 @@ pub fn parse_slot(word: Str) -> Slot? {
     "%" => :last_bar
     "N.C." | "NC" => :no_chord
     else => :chord(try chord.parse(word))
+  }
+}
+
+pub fn slot_name(slot: Slot, name_of: fn(Chord) -> Text) -> Text {
+  match slot {
+    :chord(chord) => name_of(chord)
+    :no_chord => "N.C."
+    :hold => "/"
+    :last_bar => "%"
   }
 }
 

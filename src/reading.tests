@@ -1,6 +1,5 @@
 import ./desk { Desk, escape }
 import ./fixtures { chart_of, expect_refused, library_of, matches, sound_bars }
-import ./sheet
 import ./splitting { split }
 
 fn first_chords(chart: Chart) -> Text {
@@ -126,7 +125,7 @@ fn is_misread(line: [Str]) -> Bool {
   chart = chart_of("| F |\n{line.join(" ")}\n| F |") catch e { return e.line != 3 }
   bars = chart.bars
     .filter(bar => bar.line == 3)
-    .map(bar => bar.slots.map(slot => sheet.slot_name(slot, chord => chord.name())).join(" "))
+    .map(bar => bar.slots.map(slot => notation.slot_name(slot, chord => chord.name())).join(" "))
   bars_seen(line) != bars
 }
 

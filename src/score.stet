@@ -4,13 +4,13 @@ import ./chord { Chord }
 import ./excerpt
 import ./instrument { Instrument, Part }
 import ./medley { Leg }
-import ./sheet
+import ./notation { slot_name }
 import ./tune { Beat, Tune }
 
-// One tune's bars, and what's written above them.
-pub data Passage { caption: Text, warning: Text?, bars: List<Bar> }
+// The bars of one leg of the medley, and what's written above them.
+pub data WrittenLeg { caption: Text, warning: Text?, bars: List<Bar> }
 
-pub data Score { title: Text, instrument: Instrument, key: Chord?, passages: List<Passage> }
+pub data Score { title: Text, instrument: Instrument, key: Chord?, legs: List<WrittenLeg> }
 
 pub data TooLong { chords: Int }
 
@@ -30,7 +30,7 @@ pub fn Score.new(tunes: [Tune], legs: [Leg], instrument: Instrument) -> Score {
   if chords > max_chords_played { fail TooLong { chords } }
   titles = legs.map(leg => tunes[leg.tune].chart.title)
   title = "Medley: {titles.join(" / ")}"
-  var score = Score { title, instrument, key: none, passages: [] }
+  var score = Score { title, instrument, key: none, legs: [] }
   for index, leg in legs {
     tune = tunes[leg.tune]
     part = Part.new(tune.chart, instrument, leg.moved)
@@ -38,7 +38,7 @@ pub fn Score.new(tunes: [Tune], legs: [Leg], instrument: Instrument) -> Score {
     if index == 0 { score.key = key }
     runs = leg.stretches.map(stretch => tune.beats_of(stretch, leg.detail))
     bars = runs.flat_map(beats => bars_of(tune, beats, part))
-    score.passages.push(Passage {
+    score.legs.push(WrittenLeg {
       caption: caption(tune, leg, bars.size, key),
       warning: tune.chart.warning(),
       bars,
@@ -87,11 +87,11 @@ pub fn Score.chart_text(self) -> Text {
   // This is a heading and not a comment, so that a part is never loaded as if in concert pitch.
   if @instrument is not :concert { text.add("For: {@instrument.readers()}\n") }
   if @key is some(key) { text.add("Key: {key.name()}\n") }
-  for index, passage in @passages {
-    text.add("\n# {passage.caption}\n")
-    if passage.warning is some(warning) { text.add("# {warning}\n") }
+  for index, leg in @legs {
+    text.add("\n# {leg.caption}\n")
+    if leg.warning is some(warning) { text.add("# {warning}\n") }
     text.add("[{index + 1}]\n")
-    for line in passage.bars.chunks(bars_per_line) {
+    for line in leg.bars.chunks(bars_per_line) {
       text.add("| {line.map(bar => bar_text(bar)).join(" | ")} |\n")
     }
   }
@@ -100,5 +100,5 @@ pub fn Score.chart_text(self) -> Text {
 }
 
 fn bar_text(bar: Bar) -> Text {
-  bar.slots.map(slot => sheet.slot_name(slot, chord => chord.name())).join(" ")
+  bar.slots.map(slot => slot_name(slot, chord => chord.name())).join(" ")
 }

@@ -12,8 +12,8 @@ fn score_of(builder: Builder, instrument: Instrument = :concert, moved: Pitch = 
 }
 
 fn lines(builder: Builder) -> List<Text> {
-  score_of(builder).passages.flat_map(passage => {
-    both: List<Text> = [passage.caption, passage.bars.map(bar => bar_text(bar)).join(" | ")]
+  score_of(builder).legs.flat_map(leg => {
+    both: List<Text> = [leg.caption, leg.bars.map(bar => bar_text(bar)).join(" | ")]
     both
   })
 }
@@ -93,13 +93,13 @@ test "any medley of generated charts is that of a plain model, for any instrumen
   var rng = random.new(seed)
   walk = wander(edit rng, simplifies)
   shares = model.medley(walk.arrangements, walk.joins, walk.builder.app.detail, moved)
-  passages = score_of(walk.builder, instrument, moved).passages
-  expect passages.size == shares.size
+  legs = score_of(walk.builder, instrument, moved).legs
+  expect legs.size == shares.size
   for index, share in shares {
-    bars = sounded(passages[index].bars, instrument)
+    bars = sounded(legs[index].bars, instrument)
     expect bars == share.bars.map(bar => bar.map(one => one.map(chord => heard(chord))))
     if index > 0 { expect bars[0][0]?.root == shares[index - 1].next?.root }
-    facts = passages[index].caption.split_text(" · ").list()
+    facts = legs[index].caption.split_text(" · ").list()
     expect bars_named(facts[1].cut(' ').1?.cut('(').0 else "") == share.indexes
     expect facts[2] == excerpt.distance(share.moved)
   }
@@ -127,8 +127,8 @@ fn reloaded(score: Score) -> Tune {
   tune = library.tunes[0]
   expect tune.chart.warning() is none and tune.chart.title == score.title
   expect tune.chart.key?.name() == score.key?.name()
-  expect tune.chart.sections.size == score.passages.size
-  shown = score.passages.flat_map(passage => passage.bars)
+  expect tune.chart.sections.size == score.legs.size
+  shown = score.legs.flat_map(leg => leg.bars)
   expect tune.steps.map(step => step.bar) == List.filled_by(shown.size, bar => bar)
   expect tune.chart.bars.map(bar => bar_text(bar)) == shown.map(bar => bar_text(bar))
   expect sounded(tune.chart.bars, :concert) == sounded(shown, :concert)

@@ -1,8 +1,9 @@
 // Lays a chart out in rows of bars, as a copyist would.
 import printf
 import unicode
-import ./chart { Bar, Chart, Slot }
+import ./chart { Bar, Chart }
 import ./chord { Chord }
+import ./notation { slot_name }
 import ./tune { Place }
 
 const bars_per_row = 4
@@ -114,15 +115,6 @@ fn bar_pieces(bar: Bar, index: Size, width: Int, name_of: fn(Chord) -> Text) -> 
 
   pieces.push(Piece { text: closing, role: :sign })
   pieces
-}
-
-pub fn slot_name(slot: Slot, name_of: fn(Chord) -> Text) -> Text {
-  match slot {
-    :chord(chord) => name_of(chord)
-    :no_chord => "N.C."
-    :hold => "/"
-    :last_bar => "%"
-  }
 }
 
 // Returns the index of the row that has this slot.
