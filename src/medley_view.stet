@@ -1,14 +1,11 @@
 // The third screen: the tunes of the trail, written out as one medley.
-import unicode
 import extra/term_ui as ui
 import extra/tui { Run, Style }
 import ./app { App, Save }
-import ./chart { Chart, Section }
 import ./library { Library }
 import ./score { Score }
-import ./sheet { Piece, Role, Row }
-import ./sheet_view
-import ./tune { Place }
+import ./sheet { Grid }
+import ./sheet_view { Contents, Row }
 
 pub fn show(edit app: App, library: Library, window_columns: Size, window_rows: Size) {
   score = app.score(library, app.instrument) catch e {
@@ -24,11 +21,9 @@ pub fn show(edit app: App, library: Library, window_columns: Size, window_rows: 
   var has_room = false
   ui.panel(app.instrument.heading(), height: :fill, () => {
     ui.with_size((columns, height) => {
-      rows = lay_out(score, columns)
-      has_room = sheet_view.fits(rows, columns, height)
-      if has_room {
-        sheet_view.show(edit screen.top_row, rows, height, [], Map())
-      }
+      contents = lay_out(score, columns)
+      has_room = sheet_view.fits(contents.rows, columns, height)
+      if has_room { sheet_view.show(edit screen.top_row, contents, height) }
     })
   })
 
@@ -48,37 +43,28 @@ fn notice_of(save: Save) -> Text {
   }
 }
 
-// The bars are laid out as one chart, in which a section with no name gives each tune a new row.
-fn lay_out(score: Score, columns: Size) -> List<Row> {
-  var chart = Chart {}
+// Each tune begins a new row, and the bars are numbered straight through.
+fn lay_out(score: Score, columns: Size) -> Contents {
+  grid = Grid.new(columns, score.legs.sum(leg => leg.bars.size), name_width: 0)
+  var rows = List<Row>(), bars_before: Size = 0
   for leg in score.legs {
-    chart.sections.push(Section { name: "", first_bar: chart.bars.size, line: 0 })
-    chart.bars.extend(leg.bars)
-  }
-
-  var rows = List<Row>(), next: Size = 0
-  for row in take sheet.lay_out(chart, columns, chord => chord.name()) {
-    if chart.sections.get(next)?.first_bar == row.first.bar {
-      leg = score.legs[next]
-      rows.append(text_rows(leg.caption, :caption, row.first, columns))
-      if leg.warning is some(warning) {
-        rows.append(text_rows(warning, :warning, row.first, columns))
-      }
-
-      next += 1
+    for line in wrapped(leg.caption, columns) { rows.push(:caption(line)) }
+    if leg.warning is some(warning) {
+      for line in wrapped(warning, columns) { rows.push(:warning(line)) }
     }
 
-    rows.push(row)
+    for bars in take grid.lay_out(leg.bars, bars_before, chord => chord.name()) {
+      rows.push(:bars(bars))
+    }
+
+    bars_before += leg.bars.size
   }
 
-  rows
+  Contents { rows }
 }
 
 // A long title or list of bars goes on in more rows, so that all of it can be read.
-fn text_rows(text: Str, role: Role, above: Place, columns: Size) -> List<Row> {
-  tui.wrap([Run { text: sheet.printable(text) }], columns).map(runs => {
-    line: Text = runs.map(run => run.text).join("").trim_end()
-    pieces: List<Piece> = [Piece { text: line, role }]
-    Row { first: above, last_bar: above.bar, pieces, width: unicode.display_width(line) }
-  })
+fn wrapped(text: Str, columns: Size) -> List<Text> {
+  tui.wrap([Run { text: sheet.printable(text) }], columns)
+    .map(runs => copy runs.map(run => run.text).join("").trim_end())
 }

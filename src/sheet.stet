@@ -1,4 +1,4 @@
-// Lays a chart out in rows of bars, as a copyist would.
+// Lays the bars of a chart or a medley out in rows, as a copyist would.
 import printf
 import unicode
 import ./chart { Bar, Chart }
@@ -11,48 +11,71 @@ const widest_even_bar = 26
 const widest_section_name = 12
 const room_after_bars = "| x99".size
 
-// A caption or a warning is above a tune in a medley, in a row that has no bars.
-pub type Role = section | number | sign | slot(Place) | caption | warning
+pub type Role = section | number | sign | slot(Place)
 pub data Piece { text: Text, role: Role }
 
 // `first` is the first slot that isn't in a row above. A row is wider than the window only if a
 // chord or a sign can't fit by itself.
-pub data Row { first: Place, last_bar: Size, pieces: List<Piece>, width: Int }
+pub data BarRow { first: Place, last_bar: Size, pieces: List<Piece>, width: Int }
 
-// Bars have one width, so that they line up, except where one needs more for its chords.
-pub fn lay_out(chart: Chart, columns: Size, name_of: fn(Chord) -> Text) -> List<Row> {
-  section_names = Map.of(chart.sections, section => (section.first_bar, printable(section.name)))
-  longest_name = section_names.map((_, name) => unicode.display_width(name)).max() else 0
-  name_width = min(longest_name, widest_section_name)
-  number_width = "{chart.bars.size}".size + 1
+// The widths that all the rows of a chart or a medley share, so that they line up. A bar is wider
+// than `even_width` only if it needs more for its chords.
+pub type Grid { columns: Size, name_width: Size, number_width: Int, room: Int, even_width: Int }
+
+// `name_width` is the room in the margin for a section's name.
+pub fn Grid.new(columns: Size, bar_count: Size, name_width: Size) -> Grid {
+  number_width = "{bar_count}".size + 1
   room = columns - name_width - number_width - 1 - room_after_bars
   even_width = min(room / bars_per_row, widest_even_bar)
+  Grid { columns, name_width, number_width, room, even_width }
+}
 
-  var rows = List<Row>(), at: Size = 0
-  while at < chart.bars.size {
-    first_bar = at
-    var used = 0
-    var pieces = List<Piece>()
+// Each section begins a new row.
+pub fn lay_out(chart: Chart, columns: Size, name_of: fn(Chord) -> Text) -> List<BarRow> {
+  names = chart.sections.map(section => printable(section.name))
+  longest_name = names.map(name => unicode.display_width(name)).max() else 0
+  grid = Grid.new(columns, chart.bars.size, min(longest_name, widest_section_name))
+
+  // There may be bars before the first section.
+  starts = chart.sections.map(section => section.first_bar) + [chart.bars.size]
+  var rows = grid.lay_out(chart.bars[..starts[0]], 0, name_of)
+  for index, name in names {
+    (first, end) = (starts[index], starts[index + 1])
+    rows.append(grid.lay_out(chart.bars[first..end], first, name_of, section: name))
+  }
+
+  rows
+}
+
+// Lays out bars that begin a new row, and come after `bars_before` others.
+pub fn Grid.lay_out(
+  self,
+  bars: [Bar],
+  bars_before: Size,
+  name_of: fn(Chord) -> Text,
+  section: Str = "",
+) -> List<BarRow> {
+  var rows = List<BarRow>(), at: Size = 0
+  while at < bars.size {
+    start = at
+    first = Place { bar: bars_before + at, slot: 0 }
+    var used = 0, pieces = List<Piece>()
     margin: List<Piece> = [
-      Piece { text: unicode.fit(section_names.get(at) else "", name_width), role: :section },
-      Piece { text: "{at + 1}".pad_start(number_width) + " ", role: :number },
+      Piece { text: unicode.fit(if at == 0 { section } else { "" }, @name_width), role: :section },
+      Piece { text: "{first.bar + 1}".pad_start(@number_width) + " ", role: :number },
     ]
-    while at < min(chart.bars.size, first_bar + bars_per_row) {
-      bar = bar_pieces(chart.bars[at], at, even_width, name_of)
+    while at < min(bars.size, start + bars_per_row) {
+      bar = bar_pieces(bars[at], bars_before + at, @even_width, name_of)
       used += width_of(bar)
-      if at > first_bar and (used > room or section_names.has(at) or ends_row(chart.bars[at - 1])) {
-        break
-      }
-
+      if at > start and (used > @room or ends_row(bars[at - 1])) { break }
       pieces.append(bar)
       at += 1
     }
 
-    count = if chart.bars[at - 1].times is some(times) { " x{times}" } else { "" }
+    count = if bars[at - 1].times is some(times) { " x{times}" } else { "" }
     pieces.push(Piece { text: "|{count}", role: :sign })
-    first = Place { bar: first_bar, slot: 0 }
-    row = Row { first, last_bar: at - 1, width: width_of(margin), pieces: margin }
-    rows.append(fill(row, pieces, columns))
+    row = BarRow { first, last_bar: bars_before + at - 1, width: width_of(margin), pieces: margin }
+    rows.append(fill(row, pieces, @columns))
   }
 
   rows
@@ -60,10 +83,10 @@ pub fn lay_out(chart: Chart, columns: Size, name_of: fn(Chord) -> Text) -> List<
 
 // Adds bars to a row that has just its margin. A bar that's too wide, and so is alone, goes on in
 // more rows.
-fn fill(take margin: Row, bars: [Piece], columns: Size) -> List<Row> {
+fn fill(take margin: BarRow, bars: [Piece], columns: Size) -> List<BarRow> {
   last_slot = bars.find_last_where(piece => piece.role is :slot(_)) else panic("a bar has a slot")
   indent = margin.width + "|".size
-  var rows = List<Row>(), row = margin
+  var rows = List<BarRow>(), row = margin
   for at in 0..=last_slot {
     // The closing signs stay with the last chord.
     next = if at == last_slot { bars[at..] } else { bars[at..at + 1] }
@@ -71,7 +94,7 @@ fn fill(take margin: Row, bars: [Piece], columns: Size) -> List<Row> {
     if at > 0 and row.width + width > columns {
       first = if bars[at].role is :slot(place) { place } else { row.first }
       blank = Piece { text: " ".repeat(indent), role: :sign }
-      below = Row { first, last_bar: row.last_bar, pieces: [blank], width: indent }
+      below = BarRow { first, last_bar: row.last_bar, pieces: [blank], width: indent }
       rows.push(replace(edit row, below))
     }
 
@@ -118,6 +141,6 @@ fn bar_pieces(bar: Bar, index: Size, width: Int, name_of: fn(Chord) -> Text) -> 
 }
 
 // Returns the index of the row that has this slot.
-pub fn row_of(rows: [Row], place: Place) -> Size {
+pub fn row_of(rows: [BarRow], place: Place) -> Size {
   rows.partition_point(row => (row.first.bar, row.first.slot) <= (place.bar, place.slot)) - 1
 }

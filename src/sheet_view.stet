@@ -1,32 +1,40 @@
 // Draws the rows of a chart a page at a time, or says that the window has no room for them.
+import unicode
 import extra/term_ui as ui
 import extra/tui { Run, Style }
-import ./sheet { Role, Row }
+import ./sheet { BarRow, Role }
 import ./tune { Place }
 
-pub fn fits(rows: [Row], columns: Size, height: Size) -> Bool {
-  height > 0 and rows.all(row => row.width <= columns)
+// In a medley, a caption and any warning are above each tune's bars.
+pub type Row = bars(BarRow) | caption(Text) | warning(Text)
+
+pub data Contents {
+  rows: List<Row>,
+  // The index of the row of each slot in the match, in the order that they're played.
+  matched_rows: List<Size> = [],
+  highlights: Map<Place, Style> = Map(),
 }
 
-// `top_row` is none until the user scrolls, and the page is then the one that has `matched`.
-pub fn show(
-  edit top_row: Size?,
-  rows: [Row],
-  height: Size,
-  matched: [Place],
-  highlights: Map<Place, Style>,
-) {
-  page = if rows.size <= height { rows.size } else { max(height - 1, 1) }
-  top = min(top_row else top_row_for(rows, matched, page), rows.size - page)
-  for row in rows[top..top + page] {
-    runs =
-      row.pieces.map(piece => Run { text: piece.text, style: style_of(piece.role, highlights) })
-    ui.styled_text(runs, wraps: false)
-  }
+pub fn fits(rows: [Row], columns: Size, height: Size) -> Bool {
+  height > 0 and rows.all(row => row.width() <= columns)
+}
 
+fn Row.width(self) -> Int {
+  match self {
+    :bars(bars) => bars.width
+    :caption(text) | :warning(text) => unicode.display_width(text)
+  }
+}
+
+// `top_row` is none until the user scrolls, and the page is then the one that has the match.
+pub fn show(edit top_row: Size?, contents: Contents, height: Size) {
+  rows = contents.rows
+  page = if rows.size <= height { rows.size } else { max(height - 1, 1) }
+  top = min(top_row else top_row_for(contents.matched_rows, page), rows.size - page)
+  for row in rows[top..top + page] { ui.styled_text(row.runs(contents.highlights), wraps: false) }
   if page == rows.size { return }
   if height > 1 {
-    shown = bars_shown(rows[top..top + page], rows[rows.size - 1].last_bar + 1)
+    shown = bars_shown(rows[top..top + page], rows)
     ui.label("{shown}Page Up and Page Down scroll.", style: ui.theme().muted)
   }
 
@@ -43,24 +51,35 @@ pub fn show(
 }
 
 // In a medley, a page may have nothing but what's written above a tune.
-fn bars_shown(page: [Row], total: Int) -> Text {
-  with_bars = page.filter(row => row.pieces[0].role is not :caption | :warning)
-  if with_bars.is_empty() { return "" }
-  "Bars {with_bars[0].first.bar + 1}-{with_bars[with_bars.size - 1].last_bar + 1} of {total}. "
+fn bars_shown(page: [Row], all: [Row]) -> Text {
+  some(:bars(top)) = page.first_where(row => row is :bars(_)) else return ""
+  "Bars {top.first.bar + 1}-{last_bar_number(page)} of {last_bar_number(all)}. "
+}
+
+fn last_bar_number(rows: [Row]) -> Int {
+  some(:bars(last)) = rows.last_where(row => row is :bars(_)) else panic("these rows have a bar")
+  last.last_bar + 1
 }
 
 // Centers the match on the page if it fits, and otherwise starts with its first row.
-fn top_row_for(rows: [Row], matched: [Place], page: Size) -> Size {
-  used = matched.map(place => sheet.row_of(rows, place))
-  (some(highest), some(lowest)) = (used.min(), used.max()) else return 0
+fn top_row_for(matched_rows: [Size], page: Size) -> Size {
+  (some(highest), some(lowest)) = (matched_rows.min(), matched_rows.max()) else return 0
   spare = page - (lowest - highest + 1)
-  if spare < 0 { used[0] } else { max(highest - spare / 2, 0) }
+  if spare < 0 { matched_rows[0] } else { max(highest - spare / 2, 0) }
+}
+
+fn Row.runs(self, highlights: Map<Place, Style>) -> List<Run> {
+  match self {
+    :bars(bars) =>
+      bars.pieces.map(piece => Run { text: piece.text, style: style_of(piece.role, highlights) })
+    :caption(text) => [Run { text, style: Style { bold: true } }]
+    :warning(text) => [Run { text, style: Style { color: :yellow } }]
+  }
 }
 
 fn style_of(role: Role, highlights: Map<Place, Style>) -> Style {
   match role {
-    :warning => Style { color: :yellow }
-    :section | :caption => Style { bold: true }
+    :section => Style { bold: true }
     :number => Style { dim: true }
     :slot(place) => highlights.get(place) else Style {}
     :sign => Style {}

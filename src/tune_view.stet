@@ -6,8 +6,8 @@ import ./excerpt
 import ./instrument { Part }
 import ./library { Library }
 import ./links_view
-import ./sheet { Row }
-import ./sheet_view
+import ./sheet
+import ./sheet_view { Contents, Row }
 import ./tune { Place, Stretch, Tune }
 import ./visit { Visit }
 
@@ -29,10 +29,10 @@ pub fn show(edit app: App, library: Library, window_columns: Size, window_rows: 
   var has_room = false
   ui.panel(chart_title(tune, part), height: :fill, () => {
     ui.with_size((columns, height) => {
-      rows = sheet.lay_out(tune.chart, columns, chord => part.name_of(chord))
-      has_room = sheet_view.fits(rows, columns, height)
+      contents = lay_out(visit, tune, part, columns)
+      has_room = sheet_view.fits(contents.rows, columns, height)
         and (visit.links.is_empty() or window_columns >= links_view.least_columns)
-      if has_room { chart_rows(edit visit, tune, rows, height) }
+      if has_room { sheet_view.show(edit visit.top_row, contents, height) }
     })
   })
 
@@ -106,7 +106,7 @@ fn match_lines(visit: Visit, tune: Tune, part: Part) {
   })
 }
 
-fn chart_rows(edit visit: Visit, tune: Tune, rows: [Row], height: Size) {
+fn lay_out(visit: Visit, tune: Tune, part: Part, columns: Size) -> Contents {
   matched = places(visit, tune, visit.stretch())
 
   // After a repeat, a slot can be in the match and follow it too. The match is what's shown.
@@ -116,7 +116,12 @@ fn chart_rows(edit visit: Visit, tune: Tune, rows: [Row], height: Size) {
   }
 
   for place in matched { highlights[place] = match_style }
-  sheet_view.show(edit visit.top_row, rows, height, matched, highlights)
+
+  bar_rows = sheet.lay_out(tune.chart, columns, chord => part.name_of(chord))
+  matched_rows = matched.map(place => sheet.row_of(bar_rows, place))
+  var rows = List<Row>()
+  for bars in take bar_rows { rows.push(:bars(bars)) }
+  Contents { rows, matched_rows, highlights }
 }
 
 fn places(visit: Visit, tune: Tune, stretch: Stretch?) -> List<Place> {
