@@ -16,11 +16,13 @@ const columns = [
   ui.TableColumn { title: "Semitones", width: :fixed(9) },
 ]
 
-// In a narrower window, the fixed columns leave a link's title fewer than four characters.
-pub const least_columns = 40
-
 // The panel's two borders, the shared chords, the column titles and one link.
 const least_rows = 5
+
+// In a narrower window, the fixed columns leave a link's title fewer than four characters.
+pub fn least_columns(visit: Visit) -> Size {
+  if visit.links.is_empty() { 0 } else { 40 }
+}
 
 pub fn show(edit visit: Visit, library: Library, part: Part, window_rows: Size) {
   matched = visit.stretch() else return

@@ -5,9 +5,9 @@ import ./app { App, Save }
 import ./library { Library }
 import ./score { Score }
 import ./sheet { Grid }
-import ./sheet_view { Contents, Row }
+import ./sheet_view { Contents, Row, Window }
 
-pub fn show(edit app: App, library: Library, window_columns: Size, window_rows: Size) {
+pub fn show(edit app: App, library: Library, window: Window) {
   score = app.score(library, app.instrument) catch e {
     ui.text("{e}", style: Style { color: :yellow })
     if ui.is_pressed(:escape, help: "back") { app.go_back() }
@@ -18,16 +18,11 @@ pub fn show(edit app: App, library: Library, window_columns: Size, window_rows: 
   ui.label(score.title, style: Style { bold: true })
   notice = screen.last_save.map(save => notice_of(save))
   if notice is some(text) { ui.text(text, style: Style { color: :yellow }) }
-  var has_room = false
-  ui.panel(app.instrument.heading(), height: :fill, () => {
-    ui.with_size((columns, height) => {
-      contents = lay_out(score, columns)
-      has_room = sheet_view.fits(contents.rows, columns, height)
-      if has_room { sheet_view.show(edit screen.top_row, contents, height) }
-    })
+  title = app.instrument.heading()
+  _ = sheet_view.show(title, edit screen.top_row, window, notice: notice, columns => {
+    lay_out(score, columns)
   })
 
-  if not has_room { sheet_view.too_small(window_columns, window_rows, notice) }
   if ui.is_pressed(:char('+'), help: "higher") { app.move_medley(1) }
   if ui.is_pressed(:char('-'), help: "lower") { app.move_medley(-1) }
   if ui.is_pressed(:char('w'), help: "save") { app.save_medley(library, :concert) }

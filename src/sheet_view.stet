@@ -1,9 +1,11 @@
-// Draws the rows of a chart a page at a time, or says that the window has no room for them.
+// The panel that shows a chart or a medley a page at a time, if the window has room for it.
 import unicode
 import extra/term_ui as ui
 import extra/tui { Run, Style }
 import ./sheet { BarRow, Role }
 import ./tune { Place }
+
+pub data Window { columns: Size, rows: Size }
 
 // In a medley, a caption and any warning are above each tune's bars.
 pub type Row = bars(BarRow) | caption(Text) | warning(Text)
@@ -15,7 +17,32 @@ pub data Contents {
   highlights: Map<Place, Style> = Map(),
 }
 
-pub fn fits(rows: [Row], columns: Size, height: Size) -> Bool {
+// Shows what `lay_out` gives for the panel's width, and returns true. If that doesn't fit, or the
+// window has fewer than `least_columns`, the screen says only that it's too small, and any
+// `notice`.
+pub fn show(
+  title: Str,
+  edit top_row: Size?,
+  window: Window,
+  least_columns: Size = 0,
+  notice: Str? = none,
+  lay_out: fn(Size) -> Contents,
+) -> Bool {
+  // The panel gets the rows that are left over, so if it has one, the rest have all of theirs.
+  var has_room = false
+  ui.panel(title, height: :fill, () => {
+    ui.with_size((columns, height) => {
+      contents = lay_out(columns)
+      has_room = window.columns >= least_columns and fits(contents.rows, columns, height)
+      if has_room { show_page(edit top_row, contents, height) }
+    })
+  })
+
+  if not has_room { too_small(window, notice) }
+  has_room
+}
+
+fn fits(rows: [Row], columns: Size, height: Size) -> Bool {
   height > 0 and rows.all(row => row.width() <= columns)
 }
 
@@ -27,7 +54,7 @@ fn Row.width(self) -> Int {
 }
 
 // `top_row` is none until the user scrolls, and the page is then the one that has the match.
-pub fn show(edit top_row: Size?, contents: Contents, height: Size) {
+fn show_page(edit top_row: Size?, contents: Contents, height: Size) {
   rows = contents.rows
   page = if rows.size <= height { rows.size } else { max(height - 1, 1) }
   top = min(top_row else top_row_for(contents.matched_rows, page), rows.size - page)
@@ -87,12 +114,12 @@ fn style_of(role: Role, highlights: Map<Place, Style>) -> Style {
 }
 
 // This covers the chart, which is still laid out below it, to find when there's room again.
-pub fn too_small(columns: Size, rows: Size, notice: Str? = none) {
+fn too_small(window: Window, notice: Str?) {
   sentence = "The window is too small."
-  message = if sentence.size <= columns { sentence } else { "Too small" }
+  message = if sentence.size <= window.columns { sentence } else { "Too small" }
   ui.overlay(:top_left, width: :fill, height: :fill, () => {
     ui.text(message, style: Style { color: :yellow })
-    if rows > 1 {
+    if window.rows > 1 {
       ui.text(notice else "Enlarge it, or press Escape to go back.", style: ui.theme().muted)
     }
   })

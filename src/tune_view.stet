@@ -7,14 +7,14 @@ import ./instrument { Part }
 import ./library { Library }
 import ./links_view
 import ./sheet
-import ./sheet_view { Contents, Row }
+import ./sheet_view { Contents, Row, Window }
 import ./tune { Place, Stretch, Tune }
 import ./visit { Visit }
 
 // Reverse video also shows on a terminal with no colors.
 const match_style = Style { color: :yellow, bold: true, reverse: true }
 
-pub fn show(edit app: App, library: Library, window_columns: Size, window_rows: Size) {
+pub fn show(edit app: App, library: Library, window: Window) {
   earlier_titles =
     app.trail[..app.trail.size - 1].map(visit => library.tunes[visit.tune].chart.title)
   edit visit = app.trail[app.trail.size - 1]
@@ -25,22 +25,19 @@ pub fn show(edit app: App, library: Library, window_columns: Size, window_rows: 
 
   match_lines(visit, tune, part)
 
-  // The chart gets the rows that are left over, so if it has one, the links have all of theirs.
-  var has_room = false
-  ui.panel(chart_title(tune, part), height: :fill, () => {
-    ui.with_size((columns, height) => {
-      contents = lay_out(visit, tune, part, columns)
-      has_room = sheet_view.fits(contents.rows, columns, height)
-        and (visit.links.is_empty() or window_columns >= links_view.least_columns)
-      if has_room { sheet_view.show(edit visit.top_row, contents, height) }
-    })
-  })
-
-  links_view.show(edit visit, library, part, window_rows)
-  if not has_room { sheet_view.too_small(window_columns, window_rows) }
+  matched = places(visit, tune, visit.stretch())
+  shared = places(visit, tune, visit.shared_stretch())
+  has_room = sheet_view.show(
+    chart_title(tune, part),
+    edit visit.top_row,
+    window,
+    least_columns: links_view.least_columns(visit),
+    columns => lay_out(tune, part, matched, shared, columns),
+  )
+  links_view.show(edit visit, library, part, window.rows)
 
   // A short window has no second row to spare for the help, which these words fit in 80 columns.
-  (next_help, instrument_help) = if window_rows < 16 {
+  (next_help, instrument_help) = if window.rows < 16 {
     ("next", "part")
   } else {
     ("next match", "instrument")
@@ -106,15 +103,10 @@ fn match_lines(visit: Visit, tune: Tune, part: Part) {
   })
 }
 
-fn lay_out(visit: Visit, tune: Tune, part: Part, columns: Size) -> Contents {
-  matched = places(visit, tune, visit.stretch())
-
+fn lay_out(tune: Tune, part: Part, matched: [Place], shared: [Place], columns: Size) -> Contents {
   // After a repeat, a slot can be in the match and follow it too. The match is what's shown.
   var highlights = Map<Place, Style>()
-  for place in places(visit, tune, visit.shared_stretch()) {
-    highlights[place] = links_view.shared_style
-  }
-
+  for place in shared { highlights[place] = links_view.shared_style }
   for place in matched { highlights[place] = match_style }
 
   bar_rows = sheet.lay_out(tune.chart, columns, chord => part.name_of(chord))

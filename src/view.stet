@@ -6,16 +6,18 @@ import ./instrument { Instrument }
 import ./library { Library }
 import ./medley_view
 import ./search_view
+import ./sheet_view { Window }
 import ./tune_view
 
 pub fn show(edit app: App, library: Library) {
   ui.with_size((columns, rows) => {
+    window = Window { columns, rows }
     if app.trail.is_empty() {
       search_view.show(edit app, library)
     } else if app.medley is not none {
-      medley_view.show(edit app, library, columns, rows)
+      medley_view.show(edit app, library, window)
     } else {
-      tune_view.show(edit app, library, columns, rows)
+      tune_view.show(edit app, library, window)
     }
 
     if ui.is_pressed(:char('q'), mods: :ctrl, help: "quit") { ui.quit() }
