@@ -59,6 +59,20 @@ pub fn App.open_selected(edit self, library: Library) {
   @trail = [Visit.new(library, tune, @pattern, @detail)]
 }
 
+// The tune that's open. There's none while the list is shown.
+pub fn App.visit(self) -> edit Visit {
+  require not @trail.is_empty()
+
+  @trail[@trail.size - 1]
+}
+
+// The tunes that led to the one that's open.
+pub fn App.earlier_visits(self) -> [Visit] {
+  require not @trail.is_empty()
+
+  @trail[..@trail.size - 1]
+}
+
 pub fn App.follow_link(edit self, library: Library) {
   if @trail.last()?.follow_link(library) is some(next) { @trail.push(next) }
 }

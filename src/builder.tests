@@ -17,7 +17,7 @@ pub fn Builder.new(text: Str, typed: Str) -> Builder {
 }
 
 pub fn Builder.follow(edit self, title: Str) {
-  edit visit = @app.trail[@app.trail.size - 1]
+  edit visit = @app.visit()
   visit.selected_link = visit.links.find_where(
     link => @library.tunes[link.tune].chart.title == title
   ) else panic("there's no link to {title}")
@@ -25,9 +25,7 @@ pub fn Builder.follow(edit self, title: Str) {
 }
 
 pub fn Builder.slide_back(edit self, count: Size) {
-  for _ in 0..count {
-    @app.trail[@app.trail.size - 1].slide_match(@library, :earlier)
-  }
+  for _ in 0..count { @app.visit().slide_match(@library, :earlier) }
 }
 
 // A medley of made-up charts, and the choices that led to it.

@@ -15,56 +15,56 @@ import ./visit { Visit }
 const match_style = Style { color: :yellow, bold: true, reverse: true }
 
 pub fn show(edit app: App, library: Library, window: Window) {
-  earlier_titles =
-    app.trail[..app.trail.size - 1].map(visit => library.tunes[visit.tune].chart.title)
-  edit visit = app.trail[app.trail.size - 1]
-  tune = library.tunes[visit.tune]
+  tune = library.tunes[app.visit().tune]
   part = Part.new(tune.chart, app.instrument)
-  heading(tune, earlier_titles)
-  if tune.chart.warning() is some(warning) { ui.label(warning, style: Style { color: :yellow }) }
+  heading(tune, app.earlier_visits().map(earlier => library.tunes[earlier.tune].chart.title))
 
+  edit visit = app.visit()
   match_lines(visit, tune, part)
-
-  matched = places(visit, tune, visit.stretch())
-  shared = places(visit, tune, visit.shared_stretch())
-  has_room = sheet_view.show(
-    chart_title(tune, part),
-    edit visit.top_row,
-    window,
-    least_columns: links_view.least_columns(visit),
-    columns => lay_out(tune, part, matched, shared, columns),
-  )
+  has_room = chart_panel(edit visit, tune, part, window)
   links_view.show(edit visit, library, part, window.rows)
 
-  // A short window has no second row to spare for the help, which these words fit in 80 columns.
-  (next_help, instrument_help) = if window.rows < 16 {
-    ("next", "part")
-  } else {
-    ("next match", "instrument")
-  }
+  match_keys(edit visit, library, window)
+  screen_keys(edit app, library, window, has_room: has_room)
+}
 
+// Handles the keys that move the match.
+fn match_keys(edit visit: Visit, library: Library, window: Window) {
   if visit.matches.size > 1 {
     if ui.is_pressed(:left) { visit.move_by(library, -1) }
-    if ui.is_pressed(:right, help: next_help) { visit.move_by(library, 1) }
+    if ui.is_pressed(:right, help: help_for(window).next_match) { visit.move_by(library, 1) }
   }
 
   // The help gives these two together, as ", . slide".
   if ui.is_pressed(:char(','), help: ". slide") { visit.slide_match(library, :earlier) }
   if ui.is_pressed(:char('.')) { visit.slide_match(library, :later) }
+}
 
+// Handles the keys that lead to another screen.
+fn screen_keys(edit app: App, library: Library, window: Window, has_room: Bool) {
   // Enter stays in the help, whose rows would otherwise come and go, and the chart's room with
   // them.
-  if not visit.links.is_empty() and ui.is_pressed(:enter, help: "follow") and has_room {
+  if not app.visit().links.is_empty() and ui.is_pressed(:enter, help: "follow") and has_room {
     app.follow_link(library)
   }
 
   if ui.is_pressed(:char('m'), help: "medley") {
-    links_view.keep_scroll(edit app.trail[app.trail.size - 1])
+    links_view.keep_scroll(edit app.visit())
     app.open_medley()
   }
 
-  if ui.is_pressed(:char('i'), help: instrument_help) { app.dialog = :instruments }
+  if ui.is_pressed(:char('i'), help: help_for(window).instrument) { app.dialog = :instruments }
   if ui.is_pressed(:escape, help: "back") { app.go_back() }
+}
+
+table Help | next_match: Str | instrument: Str {
+  full     | "next match"    | "instrument"
+  brief    | "next"          | "part"
+}
+
+// A short window has no second row to spare for the help, and the brief words fit in 80 columns.
+fn help_for(window: Window) -> Help {
+  if window.rows < 16 { :brief } else { :full }
 }
 
 fn heading(tune: Tune, earlier_titles: [Text]) {
@@ -82,13 +82,7 @@ fn heading(tune: Tune, earlier_titles: [Text]) {
     ],
     wraps: false,
   )
-}
-
-fn chart_title(tune: Tune, part: Part) -> Text {
-  is_concert = part.instrument is :concert
-  reader = part.instrument.heading()
-  key = tune.chart.key else return reader
-  "{reader}, in {part.name_of(key)}" + if is_concert { "" } else { " (concert {key.name()})" }
+  if tune.chart.warning() is some(warning) { ui.label(warning, style: Style { color: :yellow }) }
 }
 
 fn match_lines(visit: Visit, tune: Tune, part: Part) {
@@ -101,6 +95,26 @@ fn match_lines(visit: Visit, tune: Tune, part: Part) {
     ..match_style,
     reverse: false,
   })
+}
+
+// Returns whether the window has room for the chart and its links.
+fn chart_panel(edit visit: Visit, tune: Tune, part: Part, window: Window) -> Bool {
+  matched = places(visit, tune, visit.stretch())
+  shared = places(visit, tune, visit.shared_stretch())
+  sheet_view.show(
+    chart_title(tune, part),
+    edit visit.top_row,
+    window,
+    least_columns: links_view.least_columns(visit),
+    columns => lay_out(tune, part, matched, shared, columns),
+  )
+}
+
+fn chart_title(tune: Tune, part: Part) -> Text {
+  is_concert = part.instrument is :concert
+  reader = part.instrument.heading()
+  key = tune.chart.key else return reader
+  "{reader}, in {part.name_of(key)}" + if is_concert { "" } else { " (concert {key.name()})" }
 }
 
 fn lay_out(tune: Tune, part: Part, matched: [Place], shared: [Place], columns: Size) -> Contents {
