@@ -1,4 +1,5 @@
-// The state of the interface, and what the user can do to it. It knows nothing about the screen.
+// What the interface remembers between keys, down to how far it's scrolled, and what the user can
+// do to that. Drawing and reading keys are left to the views.
 import ./chord { Detail }
 import ./instrument { Instrument }
 import ./library { Library }
@@ -30,6 +31,7 @@ pub type App {
   pub dialog: Dialog? = none,
 }
 
+// `top_row` is the medley's first row on the screen, once the user has scrolled.
 pub data MedleyScreen { top_row: Size? = none, last_save: Save? = none }
 
 // The file's name, or why there's no file.

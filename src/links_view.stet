@@ -60,13 +60,13 @@ pub fn show(edit visit: Visit, library: Library, part: Part, window_rows: Size) 
 }
 
 // The list forgets how far it was scrolled once it isn't drawn, as while the medley is shown.
-pub fn keep_scroll(edit visit: Visit) { visit.top_link = ui.visible_items("links").0 }
+pub fn keep_scroll(edit visit: Visit) { visit.scroll.top_link = ui.visible_items("links").0 }
 
 // This waits until the list has been drawn again. If it has shrunk, the selection stays in view.
 fn restore_scroll(edit visit: Visit) {
   (first, end) = ui.visible_items("links")
   if end == 0 { return }
-  top = visit.top_link.take() else return
+  top = visit.scroll.top_link.take() else return
   if top <= visit.selected_link < top + end - first { ui.scroll_to("links", top) }
 }
 

@@ -103,7 +103,7 @@ fn chart_panel(edit visit: Visit, tune: Tune, part: Part, window: Window) -> Boo
   shared = places(visit, tune, visit.shared_stretch())
   sheet_view.show(
     chart_title(tune, part),
-    edit visit.top_row,
+    edit visit.scroll.top_row,
     window,
     least_columns: links_view.least_columns(visit),
     columns => lay_out(tune, part, matched, shared, columns),

@@ -1,4 +1,6 @@
-// A tune that's open, the match in it that's being looked at, and where that can lead.
+// A tune that's open, the match in it that's being looked at, and where that can lead. It also
+// keeps how far the tune is scrolled, since that lasts for as long as the match does, even behind a
+// later tune.
 import ./chord { Detail }
 import ./library { Library }
 import ./links { Link }
@@ -16,10 +18,15 @@ pub type Visit {
   pub readonly current: Size = 0,
   pub readonly links: List<Link> = [],
   pub selected_link: Size = 0,
-  // The first link on the screen, while the medley is shown in the tune's place.
-  pub top_link: Size? = none,
+  pub scroll: Scroll = Scroll {},
+}
+
+// The views set these, and a new match clears them.
+pub data Scroll {
   // The chart's first row on the screen, once the user has scrolled away from the match.
-  pub top_row: Size? = none,
+  top_row: Size? = none,
+  // The first link on the screen, while the medley is shown in the tune's place.
+  top_link: Size? = none,
 }
 
 pub fn Visit.new(library: Library, tune: Size, pattern: [Sound], detail: Detail) -> Visit {
@@ -72,6 +79,5 @@ fn Visit.go_to(edit self, library: Library, index: Size) {
   @current = index
   @links = links.find(library.tunes, @tune, @matches[index], @detail)
   @selected_link = 0
-  @top_link = none
-  @top_row = none
+  @scroll = Scroll {}
 }
