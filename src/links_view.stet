@@ -2,9 +2,9 @@
 import extra/term_ui as ui
 import extra/tui { Style }
 import ./excerpt
-import ./instrument { Part }
 import ./library { Library }
 import ./links { Link }
+import ./transposition { Transposition }
 import ./visit { Visit }
 
 pub const shared_style = Style { color: :cyan, bold: true, underline: true }
@@ -24,7 +24,7 @@ pub fn least_columns(visit: Visit) -> Size {
   if visit.links.is_empty() { 0 } else { 40 }
 }
 
-pub fn show(edit visit: Visit, library: Library, part: Part, window_rows: Size) {
+pub fn show(edit visit: Visit, library: Library, transposition: Transposition, window_rows: Size) {
   matched = visit.stretch() else return
   tune = library.tunes[visit.tune]
   title = "Tunes that share the chords that follow"
@@ -40,7 +40,7 @@ pub fn show(edit visit: Visit, library: Library, part: Part, window_rows: Size) 
 
   ui.panel(title, height: :fixed(max(window_rows * 38 / 100, least_rows)), () => {
     beats = tune.beats_of(shared, visit.detail)
-    ui.label(excerpt.chord_names(tune, beats, chord => part.name_of(chord)), style: Style {
+    ui.label(excerpt.chord_names(tune, beats, chord => transposition.name_of(chord)), style: Style {
       ..shared_style,
       underline: false,
     })

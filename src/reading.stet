@@ -5,6 +5,7 @@ import ./chord
 import ./instrument { Instrument }
 import ./notation { heading, is_count, parse_ending, parse_pass, parse_slot, section_label }
 import ./splitting { Source }
+import ./transposition
 
 type Reader {
   chart: Chart,
@@ -31,7 +32,7 @@ pub fn parse(source: Source) -> Chart {
   if reader.opening is some(line) { fail Mistake { line, message: "no bar follows this |:" } }
   reader.check_last_section()
   if reader.chart.bars.is_empty() { fail reader.mistake("this chart has no bars") }
-  reader.written_for.in_concert_pitch(take reader.chart)
+  transposition.in_concert_pitch(take reader.chart, reader.written_for)
 }
 
 fn Reader.mistake(self, message: Str) -> Mistake { Mistake { line: @line, message } }

@@ -2,9 +2,10 @@
 import ./chart { Bar, Slot, max_chords_played }
 import ./chord { Chord }
 import ./excerpt
-import ./instrument { Instrument, Part }
+import ./instrument { Instrument }
 import ./medley { Leg }
 import ./notation { slot_name }
+import ./transposition { Transposition }
 import ./tune { Beat, Tune }
 
 // The bars of one leg of the medley, and what's written above them.
@@ -33,11 +34,11 @@ pub fn Score.new(tunes: [Tune], legs: [Leg], instrument: Instrument) -> Score {
   var score = Score { title, instrument, key: none, legs: [] }
   for index, leg in legs {
     tune = tunes[leg.tune]
-    part = Part.new(tune.chart, instrument, leg.moved)
-    key = tune.chart.key.map(written => part.write(written))
+    transposition = Transposition.new(tune.chart, instrument, leg.moved)
+    key = tune.chart.key.map(written => transposition.write(written))
     if index == 0 { score.key = key }
     runs = leg.stretches.map(stretch => tune.beats_of(stretch, leg.detail))
-    bars = runs.flat_map(beats => bars_of(tune, beats, part))
+    bars = runs.flat_map(beats => bars_of(tune, beats, transposition))
     score.legs.push(WrittenLeg {
       caption: caption(tune, leg, bars.size, key),
       warning: tune.chart.warning(),
@@ -58,7 +59,7 @@ fn caption(tune: Tune, leg: Leg, bar_count: Size, key: Chord?) -> Text {
 
 // What a % or a bar's opening / stands for is written out, since the medley may not have the bar
 // before. A / inside a bar stays, since it shows how long each chord lasts.
-fn bars_of(tune: Tune, beats: [Beat], part: Part) -> List<Bar> {
+fn bars_of(tune: Tune, beats: [Beat], transposition: Transposition) -> List<Bar> {
   var bars = List<Bar>()
   for index, beat in beats {
     is_new_bar = index == 0 or beats[index - 1].step != beat.step
@@ -66,7 +67,7 @@ fn bars_of(tune: Tune, beats: [Beat], part: Part) -> List<Bar> {
     slot: Slot = if not is_new_bar and beats[index - 1].source == beat.source {
       :hold
     } else if tune.chord_on(beat) is some(chord) {
-      :chord(part.write(chord))
+      :chord(transposition.write(chord))
     } else {
       :no_chord
     }

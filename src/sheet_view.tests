@@ -1,5 +1,6 @@
 import ./desk { Desk, ctrl_q, down, escape, medley_of_three, page_down, page_up, too_small_message }
 import ./instrument { Instrument }
+import ./transposition { Transposition }
 
 // ## Scrolling
 
@@ -43,9 +44,13 @@ test "a wide bar can be read whole for every instrument" {
   var desk = Desk.new(wide)
   desk.app.instrument = each(Instrument.all)
   chart = desk.library.tunes[0].chart
-  part = instrument.Part.new(chart, desk.app.instrument)
-  names =
-    chart.bars[0].slots.map(slot => if slot is :chord(chord) { part.name_of(chord) } else { "" })
+  transposition = Transposition.new(chart, desk.app.instrument)
+  names = chart.bars[0].slots.map(slot => if slot is :chord(chord) {
+    transposition.name_of(chord)
+  } else {
+    ""
+  })
+
   expect desk.chart_rows("Ebm9 Ab13#11\r")
     .map(row => row.join(" "))
     .join(" ")
@@ -149,9 +154,9 @@ test "in any window, every chord and a link can be seen, or it says that it's to
   }
 
   chart = desk.library.tunes[0].chart
-  part = instrument.Part.new(chart, opened.instrument)
+  transposition = Transposition.new(chart, opened.instrument)
   for slot in chart.bars.flat_map(bar => bar.slots) {
-    expect slot is :chord(chord) and seen.has(part.name_of(chord))
+    expect slot is :chord(chord) and seen.has(transposition.name_of(chord))
   }
 }
 

@@ -3,11 +3,11 @@ import extra/term_ui as ui
 import extra/tui { Run, Style }
 import ./app { App }
 import ./excerpt
-import ./instrument { Part }
 import ./library { Library }
 import ./links_view
 import ./sheet
 import ./sheet_view { Contents, Row, Window }
+import ./transposition { Transposition }
 import ./tune { Place, Stretch, Tune }
 import ./visit { Visit }
 
@@ -16,13 +16,13 @@ const match_style = Style { color: :yellow, bold: true, reverse: true }
 
 pub fn show(edit app: App, library: Library, window: Window) {
   tune = library.tunes[app.visit().tune]
-  part = Part.new(tune.chart, app.instrument)
+  transposition = Transposition.new(tune.chart, app.instrument)
   heading(tune, app.earlier_visits().map(earlier => library.tunes[earlier.tune].chart.title))
 
   edit visit = app.visit()
-  match_lines(visit, tune, part)
-  has_room = chart_panel(edit visit, tune, part, window)
-  links_view.show(edit visit, library, part, window.rows)
+  match_lines(visit, tune, transposition)
+  has_room = chart_panel(edit visit, tune, transposition, window)
+  links_view.show(edit visit, library, transposition, window.rows)
 
   match_keys(edit visit, library, window)
   screen_keys(edit app, library, window, has_room: has_room)
@@ -85,45 +85,57 @@ fn heading(tune: Tune, earlier_titles: [Text]) {
   if tune.chart.warning() is some(warning) { ui.label(warning, style: Style { color: :yellow }) }
 }
 
-fn match_lines(visit: Visit, tune: Tune, part: Part) {
+fn match_lines(visit: Visit, tune: Tune, transposition: Transposition) {
   stretch = visit.stretch() else return
   beats = tune.beats_of(stretch, visit.detail)
   noun = if beats[0].step == beats[beats.size - 1].step { "bar" } else { "bars" }
   bars = excerpt.bar_numbers(tune, stretch, visit.detail)
   ui.label("Match {visit.current + 1} of {visit.matches.size}, in {noun} {bars}")
-  ui.label(excerpt.chord_names(tune, beats, chord => part.name_of(chord)), style: Style {
+  ui.label(excerpt.chord_names(tune, beats, chord => transposition.name_of(chord)), style: Style {
     ..match_style,
     reverse: false,
   })
 }
 
 // Returns whether the window has room for the chart and its links.
-fn chart_panel(edit visit: Visit, tune: Tune, part: Part, window: Window) -> Bool {
+fn chart_panel(
+  edit visit: Visit,
+  tune: Tune,
+  transposition: Transposition,
+  window: Window,
+) -> Bool {
   matched = places(visit, tune, visit.stretch())
   shared = places(visit, tune, visit.shared_stretch())
   sheet_view.show(
-    chart_title(tune, part),
+    chart_title(tune, transposition),
     edit visit.scroll.top_row,
     window,
     least_columns: links_view.least_columns(visit),
-    columns => lay_out(tune, part, matched, shared, columns),
+    columns => lay_out(tune, transposition, matched, shared, columns),
   )
 }
 
-fn chart_title(tune: Tune, part: Part) -> Text {
-  is_concert = part.instrument is :concert
-  reader = part.instrument.heading()
+fn chart_title(tune: Tune, transposition: Transposition) -> Text {
+  is_concert = transposition.instrument is :concert
+  reader = transposition.instrument.heading()
   key = tune.chart.key else return reader
-  "{reader}, in {part.name_of(key)}" + if is_concert { "" } else { " (concert {key.name()})" }
+  "{reader}, in {transposition.name_of(key)}"
+    + if is_concert { "" } else { " (concert {key.name()})" }
 }
 
-fn lay_out(tune: Tune, part: Part, matched: [Place], shared: [Place], columns: Size) -> Contents {
+fn lay_out(
+  tune: Tune,
+  transposition: Transposition,
+  matched: [Place],
+  shared: [Place],
+  columns: Size,
+) -> Contents {
   // After a repeat, a slot can be in the match and follow it too. The match is what's shown.
   var highlights = Map<Place, Style>()
   for place in shared { highlights[place] = links_view.shared_style }
   for place in matched { highlights[place] = match_style }
 
-  bar_rows = sheet.lay_out(tune.chart, columns, chord => part.name_of(chord))
+  bar_rows = sheet.lay_out(tune.chart, columns, chord => transposition.name_of(chord))
   matched_rows = matched.map(place => sheet.row_of(bar_rows, place))
   var rows = List<Row>()
   for bars in take bar_rows { rows.push(:bars(bars)) }

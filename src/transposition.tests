@@ -1,9 +1,9 @@
 import ./fixtures { tune_of }
 
 fn written(symbols: Str, instrument: Instrument, headings: Str = "", moved: Pitch = 0) -> Text {
-  part = Part.new(tune_of("{headings}\n| {symbols} |").chart, instrument, moved)
+  transposition = Transposition.new(tune_of("{headings}\n| {symbols} |").chart, instrument, moved)
   symbols.words()
-    .map(symbol => part.name_of(chord.parse(symbol) else panic("not a chord")))
+    .map(symbol => transposition.name_of(chord.parse(symbol) else panic("not a chord")))
     .join(" ")
 }
 
@@ -32,7 +32,7 @@ test "every key is written as one that players know, whatever the chords" {
     for symbol in ["Fb", "D", "B#"] {
       chart = tune_of("Key: {Note { fifths }.name()}{mode}\n| {symbol} |").chart
       key = chart.key else panic("it has a key")
-      expect known.words().has(Part.new(chart, instrument).name_of(key))
+      expect known.words().has(Transposition.new(chart, instrument).name_of(key))
     }
   }
 }
@@ -61,12 +61,12 @@ test "an altered tone doesn't become part of a transposed root" {
 
 test "a player who reads the name of any transposed chord sounds the chord in the chart" {
   pieces = ["", "m", "7", "6/9", "+", "sus", "b5", "♭9", "#11", "♯5", "(b13)", "/E", "/Bb"]
-  part = Part.new(tune_of("| C |").chart, each(Instrument.all))
+  transposition = Transposition.new(tune_of("| C |").chart, each(Instrument.all))
   for fifths in -15..=19 {
     for suffix in pieces.flat_map(first => pieces.map(second => first + second)) {
       concert = chord.parse(Note { fifths }.name() + suffix) else continue
-      as_read = chord.parse(part.name_of(concert)) else panic("the name isn't a chord")
-      expect as_read.harmony().up(part.instrument.sounds) == concert.harmony()
+      as_read = chord.parse(transposition.name_of(concert)) else panic("the name isn't a chord")
+      expect as_read.harmony().up(transposition.instrument.sounds) == concert.harmony()
     }
   }
 }
