@@ -12,14 +12,24 @@ const middle_note = 2
 const flattest_note = -6
 const sharpest_note = 10
 
+// Whether a tune's chords are to be left just as its chart has them.
+pub spec fn is_as_written(instrument: Instrument, moved: Pitch) -> Bool {
+  instrument is :concert and moved == 0
+}
+
 // How one tune is written for one instrument, if the band plays it `moved` semitones higher than
-// its chart. Each note goes `shift` along the line of fifths.
+// its chart.
 pub type Transposition {
   pub readonly instrument: Instrument,
   pub readonly moved: Pitch,
-  shift: Int,
+  // How far each note goes along the line of fifths, or none to keep the chart's spelling. A shift
+  // of 0 still turns E# into F.
+  shift: Int?,
 }
-  claim -36 < @shift < 36 and pitch_of(@shift * 7 + @instrument.sounds) == @moved
+  claim (@shift is none) == is_as_written(@instrument, @moved)
+  claim if @shift is some(shift) {
+    -36 < shift < 36 and pitch_of(shift * 7 + @instrument.sounds) == @moved
+  }
 
 // Any key can be written with sharps or with flats. This chooses once for the whole tune, and takes
 // the shorter key signature, so that it's in Db and not in C#. Between F# and Gb, or if the key
@@ -28,14 +38,17 @@ pub fn Transposition.new(chart: Chart, instrument: Instrument, moved: Pitch = 0)
   claim result.instrument == instrument and result.moved == moved
 
   // No other spelling of the new key has fewer sharps or flats.
-  claim if (instrument is not :concert or moved != 0) and chart.key is some(key) {
+  claim if not is_as_written(instrument, moved) and chart.key is some(key) {
     every root: Note {
       root.pitch() != result.write(key).root.pitch()
         or signature(result.write(key)).abs() <= signature(Chord { ..key, root }).abs()
     }
   }
 
-  if instrument is :concert and moved == 0 { return Transposition { instrument, moved, shift: 0 } }
+  if instrument is :concert and moved == 0 {
+    return Transposition { instrument, moved, shift: none }
+  }
+
   concert = concert_signature(chart)
   sharps = ((concert else 0) + 7 * (moved - instrument.sounds)).floor_mod(12)
   sharpward = sharps - (concert else 0)
@@ -81,21 +94,22 @@ pub fn Transposition.write(self, chord: Chord) -> Chord {
   // The player sounds the chord that's in the chart, with the same bass, as the band moves it.
   claim result.harmony().up(@instrument.sounds) == chord.harmony().up(@moved)
   claim result.suffix == chord.suffix
-  claim if @instrument is :concert and @moved == 0 { result == chord }
-  claim if @instrument is not :concert or @moved != 0 {
+  claim if is_as_written(@instrument, @moved) { result == chord }
+  claim if not is_as_written(@instrument, @moved) {
     is_easy_to_read(result.root) and is_easy_to_read(result.bass else result.root)
   }
 
-  if @instrument is :concert and @moved == 0 { return chord }
   Chord { ..chord, root: @write_note(chord.root), bass: chord.bass.map(bass => @write_note(bass)) }
 }
 
 fn Transposition.write_note(self, concert: Note) -> Note {
   claim pitch_of(result.pitch() + @instrument.sounds) == pitch_of(concert.pitch() + @moved)
-  claim is_easy_to_read(result)
+  claim if is_as_written(@instrument, @moved) { result == concert } else { is_easy_to_read(result) }
+
+  shift = @shift else return concert
 
   // Twelve fifths come back to the same pitch.
-  fifths = concert.fifths + @shift
+  fifths = concert.fifths + shift
   if fifths > sharpest_note {
     return Note { fifths: sharpest_note - (sharpest_note - fifths).floor_mod(12) }
   }
@@ -126,6 +140,9 @@ pub fn in_concert_pitch(take written: Chart, instrument: Instrument) -> Chart {
   }
 
   if instrument is :concert { return written }
+
+  // The player sounds each chord `instrument.sounds` higher than it's written. So what's heard is
+  // what a concert instrument would read, if the band moved the written chart up that far.
   heard = Transposition.new(written, :concert, instrument.sounds)
   bars =
     written.bars.map(bar => Bar { ..bar, slots: bar.slots.map(slot => heard.write_slot(slot)) })
