@@ -4,13 +4,14 @@ import ./instrument { Instrument }
 
 // Saves it whole or not at all, under the lowest number that's free for the instrument, and returns
 // the file's name.
-pub fn save_medley(text: Str, instrument: Instrument = :concert) -> Text {
+pub fn save_medley(text: Str, instrument: Instrument) -> Text {
   prefix = if instrument is :concert { "" } else { "{instrument.key}-" }
   var number = 0
   loop {
     number += 1
     label = "{prefix}{number}"
-    io.save_new("medley-{label}.chart", text) catch io.Error { reason: :exists, .. } { continue }
-    return "medley-{label}.chart"
+    path: Path = "medley-{label}.chart"
+    io.save_new(path, text) catch io.Error { reason: :exists, .. } { continue }
+    return "{path.name() else panic("a saved file has a name")}"
   }
 }

@@ -27,7 +27,7 @@ test "a medley takes the lowest number that's free, and changes no other file" (
   }
 
   number = (taken.find(false) else 5) + 1
-  expect save_medley("new") == "medley-{number}.chart"
+  expect save_medley("new", :concert) == "medley-{number}.chart"
   expect io.read_text("medley-{number}.chart") == "new"
   expect io.list_names(".").size == taken.count(is_taken => is_taken) + 1
   for index, is_taken in taken {
@@ -50,19 +50,19 @@ test "each instrument's parts are numbered by themselves" {
 test "a folder's name is taken, and so is that of a link, even if it leads nowhere" {
   io.make_folders("medley-1.chart")
   file_details.make_symlink("gone", "medley-2.chart")
-  expect save_medley("new") == "medley-3.chart" and not io.exists("gone")
+  expect save_medley("new", :concert) == "medley-3.chart" and not io.exists("gone")
 }
 
 test "medleys that are saved at the same time each get a file" {
   texts: List<Text> = ["a", "b", "c"]
-  names = tasks.map(texts, text => save_medley(text))
+  names = tasks.map(texts, text => save_medley(text, :concert))
   expect names.sorted() == ["medley-1.chart", "medley-2.chart", "medley-3.chart"]
   expect names.map(name => io.read_text("./{name}")) == texts
 }
 
 test "a full disk leaves no file" {
   Fs.free_bytes = each(0, 2)
-  expect save_medley("new") fails io.Error { reason: :full, .. }
+  expect save_medley("new", :concert) fails io.Error { reason: :full, .. }
   expect io.list_names(".").is_empty()
 }
 
