@@ -64,16 +64,7 @@ pub spec fn deserves_link(line: [Sound], source: [Sound], matched: Stretch) -> B
 fn best_sharing(line: [Sound], source: [Sound], matched: Stretch) -> Sharing? {
   require matched.end <= source.size
 
-  // It does have those chords, and no place in the tune has more of them.
-  claim if result is some(found) {
-    1 <= found.count <= source.size - matched.end
-      and has_in_any_key(line, found.first, source[matched.end..][..found.count])
-  }
-
-  claim every at in 0..line.size {
-    shared_count(line, at, source[matched.end..]) <= (result?.count else 1)
-  }
-
+  // There's a place just when the tune deserves a link, and no other place would make a better one.
   claim (result is not none) == deserves_link(line, source, matched)
   claim if result is some(found) { is_best(found, line, source, matched) }
 

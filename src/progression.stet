@@ -50,19 +50,6 @@ pub type Progression {
   pub readonly starts: List<Size>,
 }
 
-// Whether `starts` cuts all of `sounds` into runs, each of which holds its one of the `changes`.
-pub spec fn marks_runs(starts: [Size], changes: [Sound], sounds: [Sound]) -> Bool {
-  starts.size == changes.size
-    and (starts.first() else sounds.size) == 0
-    and (every start in starts { start < sounds.size })
-    and (every i in 0..starts.size {
-      every j in i + 1..starts.size { starts[i] < starts[j] }
-    })
-    and every i in 0..starts.size {
-      every at in starts[i]..(starts.get(i + 1) else sounds.size) { sounds[at] == changes[i] }
-    }
-}
-
 // Whether this has the changes of `sounds`, and where each of them begins.
 pub spec fn Progression.is_of(self, sounds: [Sound]) -> Bool {
   @changes == without_holds(sounds)
@@ -72,16 +59,13 @@ pub spec fn Progression.is_of(self, sounds: [Sound]) -> Bool {
 
 // Chords are simplified first, so C6 followed by Cmaj7 is one simple chord that's held.
 pub fn Progression.new(sounds: [Sound], detail: Detail) -> Progression {
-  claim result.changes == without_holds(in_detail(sounds, detail))
   claim result.is_of(in_detail(sounds, detail))
-  claim marks_runs(result.starts, result.changes, in_detail(sounds, detail))
 
   heard = sounds.map(sound => sound.map(harmony => harmony.in_detail(detail)))
   var changes = List<Sound>(), starts = List<Size>()
   for at, sound in heard {
     invariant changes == without_holds(heard[..at])
     invariant every change, start in starts { start == start_of_change(heard[..at], change) }
-    invariant marks_runs(starts, changes, heard[..at])
 
     if at == 0 or heard[at - 1] != sound {
       changes.push(sound)
@@ -102,8 +86,6 @@ pub fn interval(line: [Sound], at: Size, pattern: [Sound]) -> Pitch? {
 // Returns how many of the first chords of `pattern` are in `line` from `at` on, in any one key.
 pub fn shared_count(line: [Sound], at: Size, pattern: [Sound]) -> Size {
   claim result <= pattern.size
-  claim result == 0 or has_in_any_key(line, at, pattern[..result])
-  claim result == pattern.size or not has_in_any_key(line, at, pattern[..result + 1])
   claim every count in 1..=pattern.size {
     has_in_any_key(line, at, pattern[..count]) == (count <= result)
   }
