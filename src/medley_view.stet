@@ -5,7 +5,7 @@ import ./app { App, Save }
 import ./library { Library }
 import ./score { Score }
 import ./sheet { Grid }
-import ./sheet_view { Contents, Row, Window }
+import ./sheet_view { Marks, Row, Window }
 
 pub fn show(edit app: App, library: Library, window: Window) {
   score = app.score(library, app.instrument) catch e {
@@ -18,10 +18,14 @@ pub fn show(edit app: App, library: Library, window: Window) {
   ui.label(score.title, style: Style { bold: true })
   notice = screen.last_save.map(save => notice_of(save))
   if notice is some(text) { ui.text(text, style: Style { color: :yellow }) }
-  title = app.instrument.heading()
-  _ = sheet_view.show(title, edit screen.top_row, window, notice: notice, columns => {
-    lay_out(score, columns)
-  })
+  _ = sheet_view.show(
+    app.instrument.heading(),
+    edit screen.top_row,
+    window,
+    notice: notice,
+    lay_out: columns => lay_out(score, columns),
+    marks: () => Marks {},
+  )
 
   if ui.is_pressed(:char('+'), help: "higher") { app.move_medley(1) }
   if ui.is_pressed(:char('-'), help: "lower") { app.move_medley(-1) }
@@ -39,7 +43,7 @@ fn notice_of(save: Save) -> Text {
 }
 
 // Each tune begins a new row, and the bars are numbered straight through.
-fn lay_out(score: Score, columns: Size) -> Contents {
+fn lay_out(score: Score, columns: Size) -> List<Row> {
   grid = Grid.new(columns, score.legs.sum(leg => leg.bars.size), name_width: 0)
   var rows = List<Row>(), bars_before: Size = 0
   for leg in score.legs {
@@ -55,7 +59,7 @@ fn lay_out(score: Score, columns: Size) -> Contents {
     bars_before += leg.bars.size
   }
 
-  Contents { rows }
+  rows
 }
 
 // A long title or list of bars goes on in more rows, so that all of it can be read.

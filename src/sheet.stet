@@ -140,7 +140,7 @@ fn bar_pieces(bar: Bar, index: Size, width: Int, name_of: fn(Chord) -> Text) -> 
   pieces
 }
 
-// Returns the index of the row that has this slot.
-pub fn row_of(rows: [BarRow], place: Place) -> Size {
-  rows.partition_point(row => (row.first.bar, row.first.slot) <= (place.bar, place.slot)) - 1
+// Whether this slot is in this row or a later one.
+pub fn BarRow.begins_by(self, place: Place) -> Bool {
+  (@first.bar, @first.slot) <= (place.bar, place.slot)
 }

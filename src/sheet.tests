@@ -28,7 +28,7 @@ fn check_layout(chart: Chart, columns: Size) {
   for index, row in rows {
     places =
       row.pieces.filter_map(piece => if piece.role is :slot(place) { some(place) } else { none })
-    expect places.all(place => row_of(rows, place) == index)
+    expect places.all(place => rows.find_last_where(other => other.begins_by(place)) == index)
     expect row.width == row.pieces.sum(piece => unicode.display_width(piece.text))
     expect row.width <= columns or places.size <= 1
     for piece in row.pieces {

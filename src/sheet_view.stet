@@ -10,31 +10,28 @@ pub data Window { columns: Size, rows: Size }
 // In a medley, a caption and any warning are above each tune's bars.
 pub type Row = bars(BarRow) | caption(Text) | warning(Text)
 
-pub data Contents {
-  rows: List<Row>,
-  // The index of the row of each slot in the match, in the order that they're played.
-  matched_rows: List<Size> = [],
-  highlights: Map<Place, Style> = Map(),
-}
+// `matched` has the slots of the match, in the order that they're played.
+pub data Marks { matched: List<Place> = [], highlights: Map<Place, Style> = Map() }
 
-// Shows what `lay_out` gives for the panel's width, and returns true. If that doesn't fit, or the
-// window has fewer than `least_columns`, the screen says only that it's too small, and any
-// `notice`.
+// Shows the rows that `lay_out` gives for the panel's width, and returns whether there's room for
+// them. If there isn't, or the window has fewer than `least_columns`, it covers the screen with a
+// message that the window is too small, and shows any `notice` below that.
 pub fn show(
   title: Str,
   edit top_row: Size?,
   window: Window,
   least_columns: Size = 0,
   notice: Str? = none,
-  lay_out: fn(Size) -> Contents,
+  lay_out: fn(Size) -> List<Row>,
+  marks: fn() -> Marks,
 ) -> Bool {
   // The panel gets the rows that are left over, so if it has one, the rest have all of theirs.
   var has_room = false
   ui.panel(title, height: :fill, () => {
     ui.with_size((columns, height) => {
-      contents = lay_out(columns)
-      has_room = window.columns >= least_columns and fits(contents.rows, columns, height)
-      if has_room { show_page(edit top_row, contents, height) }
+      rows = lay_out(columns)
+      has_room = window.columns >= least_columns and fits(rows, columns, height)
+      if has_room { show_page(edit top_row, rows, height, marks()) }
     })
   })
 
@@ -54,11 +51,10 @@ fn Row.width(self) -> Int {
 }
 
 // `top_row` is none until the user scrolls, and the page is then the one that has the match.
-fn show_page(edit top_row: Size?, contents: Contents, height: Size) {
-  rows = contents.rows
+fn show_page(edit top_row: Size?, rows: [Row], height: Size, marks: Marks) {
   page = if rows.size <= height { rows.size } else { max(height - 1, 1) }
-  top = min(top_row else top_row_for(contents.matched_rows, page), rows.size - page)
-  for row in rows[top..top + page] { ui.styled_text(row.runs(contents.highlights), wraps: false) }
+  top = min(top_row else top_row_for(rows, marks.matched, page), rows.size - page)
+  for row in rows[top..top + page] { ui.styled_text(row.runs(marks.highlights), wraps: false) }
   if page == rows.size { return }
   if height > 1 {
     shown = bars_shown(rows[top..top + page], rows)
@@ -89,10 +85,17 @@ fn last_bar_number(rows: [Row]) -> Int {
 }
 
 // Centers the match on the page if it fits, and otherwise starts with its first row.
-fn top_row_for(matched_rows: [Size], page: Size) -> Size {
-  (some(highest), some(lowest)) = (matched_rows.min(), matched_rows.max()) else return 0
+fn top_row_for(rows: [Row], matched: [Place], page: Size) -> Size {
+  top = matched.min_by(place => (place.bar, place.slot)) else return 0
+  bottom = matched.max_by(place => (place.bar, place.slot)) else return 0
+  (highest, lowest) = (row_of(rows, top), row_of(rows, bottom))
   spare = page - (lowest - highest + 1)
-  if spare < 0 { matched_rows[0] } else { max(highest - spare / 2, 0) }
+  if spare < 0 { row_of(rows, matched[0]) } else { max(highest - spare / 2, 0) }
+}
+
+fn row_of(rows: [Row], place: Place) -> Size {
+  rows.find_last_where(row => row is :bars(bars) and bars.begins_by(place))
+    else panic("every slot is in a row")
 }
 
 fn Row.runs(self, highlights: Map<Place, Style>) -> List<Run> {

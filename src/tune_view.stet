@@ -6,7 +6,7 @@ import ./excerpt
 import ./library { Library }
 import ./links_view
 import ./sheet
-import ./sheet_view { Contents, Row, Window }
+import ./sheet_view { Marks, Row, Window }
 import ./transposition { Transposition }
 import ./tune { Place, Stretch, Tune }
 import ./visit { Visit }
@@ -104,15 +104,17 @@ fn chart_panel(
   transposition: Transposition,
   window: Window,
 ) -> Bool {
-  matched = places(visit, tune, visit.stretch())
-  shared = places(visit, tune, visit.shared_stretch())
-  sheet_view.show(
+  var top_row = visit.scroll.top_row
+  has_room = sheet_view.show(
     chart_title(tune, transposition),
-    edit visit.scroll.top_row,
+    edit top_row,
     window,
     least_columns: links_view.least_columns(visit),
-    columns => lay_out(tune, transposition, matched, shared, columns),
+    lay_out: columns => lay_out(tune, transposition, columns),
+    marks: () => marks_of(visit, tune),
   )
+  visit.scroll.top_row = top_row
+  has_room
 }
 
 fn chart_title(tune: Tune, transposition: Transposition) -> Text {
@@ -123,23 +125,26 @@ fn chart_title(tune: Tune, transposition: Transposition) -> Text {
     + if is_concert { "" } else { " (concert {key.name()})" }
 }
 
-fn lay_out(
-  tune: Tune,
-  transposition: Transposition,
-  matched: [Place],
-  shared: [Place],
-  columns: Size,
-) -> Contents {
+fn lay_out(tune: Tune, transposition: Transposition, columns: Size) -> List<Row> {
+  var rows = List<Row>()
+  for bars in take sheet.lay_out(tune.chart, columns, chord => transposition.name_of(chord)) {
+    rows.push(:bars(bars))
+  }
+
+  rows
+}
+
+fn marks_of(visit: Visit, tune: Tune) -> Marks {
+  matched = places(visit, tune, visit.stretch())
+
   // After a repeat, a slot can be in the match and follow it too. The match is what's shown.
   var highlights = Map<Place, Style>()
-  for place in shared { highlights[place] = links_view.shared_style }
-  for place in matched { highlights[place] = match_style }
+  for place in places(visit, tune, visit.shared_stretch()) {
+    highlights[place] = links_view.shared_style
+  }
 
-  bar_rows = sheet.lay_out(tune.chart, columns, chord => transposition.name_of(chord))
-  matched_rows = matched.map(place => sheet.row_of(bar_rows, place))
-  var rows = List<Row>()
-  for bars in take bar_rows { rows.push(:bars(bars)) }
-  Contents { rows, matched_rows, highlights }
+  for place in matched { highlights[place] = match_style }
+  Marks { matched, highlights }
 }
 
 fn places(visit: Visit, tune: Tune, stretch: Stretch?) -> List<Place> {
